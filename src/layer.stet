@@ -1,0 +1,165 @@
+// The store is a stack of layers: the batches in the log, and below them the runs. This module says
+// what a layer means, and how two of them become one.
+//
+// A layer's withdrawals only hide the scans of older layers. Its own scans came after them. So the
+// order of the layers is all the history that's needed, and nothing has a sequence number.
+import ./keys { Key, Range, end_of_time, start_of_time }
+import ./range_set { RangeSet, covers }
+
+pub type Measurement = Decimal(6)
+
+pub data Scan { key: Key, moisture: Measurement, thickness: Measurement }
+  where start_of_time <= key.time < end_of_time
+
+pub type Layer { pub readonly scans: List<Scan>, pub readonly withdrawn: RangeSet }
+  claim in_order(@scans)
+
+// The scans are sorted, and no key appears twice.
+pub spec fn in_order(scans: [Scan]) -> Bool {
+  every j in 0..scans.size {
+    every i in 0..j { scans[i].key < scans[j].key }
+  }
+}
+
+spec fn has_key(scans: [Scan], key: Key) -> Bool {
+  any scan in scans { scan.key == key }
+}
+
+pub spec fn Layer.withdraws(self, key: Key) -> Bool { covers(@withdrawn.ranges, key) }
+
+// True if an older layer's scan with this key can't be seen, since it's replaced or withdrawn here.
+pub spec fn Layer.hides(self, key: Key) -> Bool { has_key(@scans, key) or @withdraws(key) }
+
+pub fn Layer.empty() -> Layer {
+  claim result.scans.is_empty() and result.withdrawn.ranges.is_empty()
+
+  Layer { scans: [], withdrawn: RangeSet.empty() }
+}
+
+// The scans may be in any order. Of those that share a key, the last one is kept.
+pub fn Layer.of_scans(scans: [Scan]) -> Layer {
+  claim every scan in result.scans { scans.has(scan) }
+  claim every scan in scans { has_key(result.scans, scan.key) }
+  claim result.withdrawn.ranges.is_empty()
+
+  sorted = scans.sorted_by(scan => scan.key)  // The sort is stable.
+  var latest = List<Scan>()
+  for at, scan in sorted {
+    invariant in_order(latest)
+    invariant every kept in latest { sorted[..at].has(kept) }
+    invariant every seen in sorted[..at] { has_key(latest, seen.key) }
+
+    if latest.last() is some(last) and last.key == scan.key {
+      latest[latest.size - 1] = scan
+    } else {
+      latest.push(scan)
+    }
+  }
+
+  Layer { scans: latest, withdrawn: RangeSet.empty() }
+}
+
+pub fn Layer.of_withdrawal(range: Range) -> Layer {
+  claim result.scans.is_empty()
+  claim every key: Key { result.withdraws(key) == range.has(key) }
+
+  Layer { scans: [], withdrawn: RangeSet.of([range]) }
+}
+
+// Merges two lists of scans. Where both have a key, the newer scan is kept.
+fn merge_scans(newer: [Scan], older: [Scan]) -> List<Scan> {
+  proved require in_order(newer) and in_order(older)
+  claim in_order(result)
+  claim every scan: Scan {
+    result.has(scan) == (newer.has(scan) or (older.has(scan) and not has_key(newer, scan.key)))
+  }
+
+  var merged = List<Scan>(), n = 0, o = 0
+  merged.reserve(newer.size + older.size)
+  while n < newer.size or o < older.size {
+    invariant 0 <= n <= newer.size and 0 <= o <= older.size
+    invariant in_order(merged)
+    invariant every scan in merged { n == newer.size or scan.key < newer[n].key }
+    invariant every scan in merged { o == older.size or scan.key < older[o].key }
+    invariant every scan: Scan {
+      merged.has(scan)
+        == (newer[..n].has(scan) or (older[..o].has(scan) and not has_key(newer, scan.key)))
+    }
+
+    if n == newer.size or (o < older.size and older[o].key < newer[n].key) {
+      merged.push(older[o])
+      o += 1
+    } else {
+      if o < older.size and older[o].key == newer[n].key { o += 1 }
+      merged.push(newer[n])
+      n += 1
+    }
+  }
+
+  merged
+}
+
+// Returns one layer that can stand in for this one and the older one just below it.
+pub fn Layer.over(self, older: Layer) -> Layer {
+  // The newer scans all stay, and an older one stays unless it was replaced or withdrawn.
+  claim every scan: Scan {
+    result.scans.has(scan) == (@scans.has(scan) or (older.scans.has(scan) and not @hides(scan.key)))
+  }
+
+  // No withdrawal is lost or widened.
+  claim every key: Key {
+    result.withdraws(key) == (@withdraws(key) or older.withdraws(key))
+  }
+
+  surviving = older.scans.filter(scan => not @withdrawn.has(scan.key))
+  Layer { scans: merge_scans(@scans, surviving), withdrawn: @withdrawn.union(older.withdrawn) }
+}
+
+// Returns the part of this layer that lies in `window`.
+pub fn Layer.within(self, window: Range) -> Layer {
+  claim every scan: Scan {
+    result.scans.has(scan) == (@scans.has(scan) and window.has(scan.key))
+  }
+
+  claim every key: Key {
+    result.withdraws(key) == (@withdraws(key) and window.has(key))
+  }
+
+  from = @scans.partition_point(scan => scan.key < window.start)
+  to = @scans.partition_point(scan => scan.key < window.end)
+  Layer { scans: copy @scans[from..to], withdrawn: @withdrawn.within(window) }
+}
+
+// The harm that a merge must never do, whatever lies below the two layers.
+pub proof fn merging_revives_nothing(newer: Layer, older: Layer, key: Key) {
+  claim if newer.hides(key) or older.hides(key) { newer.over(older).hides(key) }
+  claim if newer.withdraws(key) {
+    every scan in newer.over(older).scans { scan.key != key or newer.scans.has(scan) }
+  }
+}
+
+// Merges layers that are listed oldest first. Halving the list keeps a log of many small batches
+// from taking quadratic time.
+pub fn flatten(layers: [Layer]) -> Layer {
+  // A scan is in the result just if it's in some layer, and no later layer hides it.
+  claim every scan: Scan { result.scans.has(scan) == is_visible(layers, scan) }
+  claim every key: Key {
+    result.withdraws(key) == any layer in layers { layer.withdraws(key) }
+  }
+
+  claim every key: Key {
+    result.hides(key) == any layer in layers { layer.hides(key) }
+  }
+
+  if layers.is_empty() { return Layer.empty() }
+  if layers.size == 1 { return layers[0] }
+  middle = layers.size / 2
+  flatten(layers[middle..]).over(flatten(layers[..middle]))
+}
+
+spec fn is_visible(layers: [Layer], scan: Scan) -> Bool {
+  any at in 0..layers.size {
+    layers[at].scans.has(scan)
+      and every later in at + 1..layers.size { not layers[later].hides(scan.key) }
+  }
+}

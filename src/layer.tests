@@ -1,0 +1,17 @@
+import ./samples { Model, Stretch, Write, key_at }
+
+test "a stack of layers reads as the model does" (writes: [Write], window: Stretch) {
+  var model = Model.new(), layers = List<Layer>()
+  for write in writes { layers.push(model.write(write)) }
+  expect flatten(layers).scans == model.read()
+  expect flatten(layers).within(window.range()).scans == model.read(window)
+}
+
+test "a correction shows through the withdrawal that it followed" {
+  faulty = Scan { key: key_at(1), moisture: 99, thickness: 100 }
+  corrected = Scan { ..faulty, moisture: 6.5 }
+  withdrawal = Layer.of_withdrawal(Stretch { a: 0, b: 3 }.range())
+  expect withdrawal.over(Layer.of_scans([faulty])).scans == []
+  expect Layer.of_scans([corrected]).over(withdrawal).over(Layer.of_scans([faulty])).scans
+    == [corrected]
+}
