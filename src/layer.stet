@@ -3,6 +3,7 @@
 //
 // A layer's withdrawals only hide the scans of older layers. Its own scans came after them. So the
 // order of the layers is all the history that's needed, and nothing has a sequence number.
+import bytes { Bytes }
 import ./keys { Key, Range, end_of_time, start_of_time }
 import ./range_set { RangeSet, covers }
 
@@ -13,6 +14,25 @@ pub data Scan { key: Key, moisture: Measurement, thickness: Measurement }
 
 pub type Layer { pub readonly scans: List<Scan>, pub readonly withdrawn: RangeSet }
   claim in_order(@scans)
+
+// A reader would test `in_order` on every pair of scans, and this tests only neighbors.
+pub Layer is StandIn {
+  fn stand_in(self) -> SavedLayer { SavedLayer { scans: @scans, withdrawn: @withdrawn.ranges } }
+
+  fn from_stand_in(take saved: SavedLayer) -> Layer? {
+    SavedLayer { scans, withdrawn } = take saved
+    for at in 1..scans.size {
+      invariant in_order(scans[..min(at, scans.size)])
+
+      if scans[at].key <= scans[at - 1].key { return none }
+    }
+
+    Layer { scans, withdrawn: RangeSet.of(withdrawn) }
+  }
+}
+
+pub data SavedLayer { scans: List<Scan>, withdrawn: List<Range> }
+pub SavedLayer is Bytes { is_saved = true }
 
 // The scans are sorted, and no key appears twice.
 pub spec fn in_order(scans: [Scan]) -> Bool {
@@ -35,6 +55,8 @@ pub fn Layer.empty() -> Layer {
 
   Layer { scans: [], withdrawn: RangeSet.empty() }
 }
+
+pub fn Layer.entry_count(self) -> Int { @scans.size + @withdrawn.ranges.size }
 
 // The scans may be in any order. Of those that share a key, the last one is kept.
 pub fn Layer.of_scans(scans: [Scan]) -> Layer {

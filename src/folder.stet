@@ -1,0 +1,103 @@
+// The files in a store's folder: `manifest`, the log NUMBER.log, and `lock`.
+import bytes
+import crc
+import io
+import ./layer { Layer, flatten }
+import ./manifest { Extent, Manifest }
+
+pub type FolderError = no_store | already_a_store | damaged(Text)
+
+pub FolderError is Shown {
+  fn text(self) -> LogLine {
+    match self {
+      :no_store => "there's no store in that folder: it has no manifest"
+      :already_a_store => "that folder already has a store's files"
+      :damaged(name) => "the store's file {name} is damaged or missing"
+    }
+  }
+}
+
+fn log_name(log: Extent) -> Text { "{log.number.zero_pad(6)}.log" }
+
+fn is_numbered_file(name: Str) -> Bool {
+  (number, suffix) = name.cut('.')
+  number.size >= 6 and number.parse_digits(10) is not none and suffix == "log"
+}
+
+// Makes an empty store. Files that have lost their manifest count as a store, to keep them safe.
+pub fn create(dir: Path, manifest: Manifest) {
+  io.make_folders(dir)
+  _lock = io.lock("{dir}/lock")
+  if io.list_names(dir).any(name => name == "manifest" or is_numbered_file(name)) {
+    fail FolderError.already_a_store
+  }
+
+  save_manifest(dir, manifest)
+}
+
+// Waits until no other writer is at work, and keeps them out until the result is dropped.
+pub fn lock_for_writing(dir: Path) -> io.Lock {
+  if not io.exists("{dir}/manifest") { fail FolderError.no_store }
+  io.lock("{dir}/lock")
+}
+
+// The file is a checksum of four bytes, and then the manifest.
+pub fn read_manifest(dir: Path) -> Manifest {
+  saved = io.read("{dir}/manifest") catch io.Error { reason: :missing, .. } {
+    fail FolderError.no_store
+  }
+
+  if saved.size < 4 or saved.le32(0) != crc.crc32c(0, saved[4..]) {
+    fail FolderError.damaged("manifest")
+  }
+
+  bytes.try_decode<Manifest>(saved[4..]) else fail FolderError.damaged("manifest")
+}
+
+pub fn save_manifest(dir: Path, manifest: Manifest) {
+  body = bytes.encode(manifest)
+  io.save("{dir}/manifest", concat([crc.crc32c(0, body).le_bytes(), body]))
+}
+
+fn read_extent(dir: Path, name: Str, extent: Extent) -> List<u8> {
+  claim if succeeds { result.size == extent.size and crc.crc32c(0, result) == extent.checksum }
+
+  file = io.open("{dir}/{name}") catch io.Error { reason: :missing, .. } {
+    fail FolderError.damaged(name)
+  }
+
+  contents = file.read_exact(0, extent.size) else fail FolderError.damaged(name)
+  if crc.crc32c(0, contents) != extent.checksum { fail FolderError.damaged(name) }
+  contents
+}
+
+// An empty log may have no file yet.
+fn read_log_bytes(dir: Path, log: Extent) -> List<u8> {
+  if log.size == 0 { [] } else { read_extent(dir, log_name(log), log) }
+}
+
+// The log is a layer for each write, oldest first. This returns them merged.
+pub fn read_log(dir: Path, log: Extent) -> Layer {
+  contents = read_log_bytes(dir, log)
+  var layers = List<Layer>(), at = 0
+  while at < contents.size {
+    layer = bytes.try_decode_at<Layer>(contents, edit at)
+      else fail FolderError.damaged(log_name(log))
+    layers.push(layer)
+  }
+
+  flatten(layers)
+}
+
+// Adds a layer to the log, durably, and returns the extent that includes it.
+pub fn append_to_log(dir: Path, log: Extent, layer: Layer) -> Extent {
+  claim if succeeds { io.File.sync returned _ }
+
+  _ = read_log_bytes(dir, log)  // Nothing that's added to a damaged log could be read back.
+  record = bytes.encode(layer)
+  file = io.open_to_write("{dir}/{log_name(log)}", durable: log.size == 0)
+  file.resize(log.size)  // This cuts off what a killed writer left.
+  file.write_at(log.size, record)
+  file.sync()
+  Extent { ..log, size: log.size + record.size, checksum: crc.crc32c(log.checksum, record) }
+}
