@@ -1,0 +1,86 @@
+// How people write scans and ranges. A scan is a row of CSV, and a range's end is REEL or
+// REEL@TIME.
+import csv
+import time
+import ./keys { Key, Range, Reel, end_of_time, start_of_time }
+import ./layer { Measurement, Scan }
+
+const columns: List<Text> = ["reel", "time", "moisture", "thickness"]
+
+pub const header = columns.join(",")
+
+pub table Mistake | message: LogLine {
+  bad_row         | "expected four cells of CSV: reel,time,moisture,thickness"
+  bad_reel        | "a reel must be a whole number, from 0 to 2^63 - 1"
+  bad_time        | "a time must look like 2027-01-06T08:00:00Z, and be no finer than a microsecond"
+  bad_measurement | "a measurement must be a number with at most six decimals, within ±9e12"
+  backward_range  | "the range ends before it begins"
+}
+
+fn parse_reel(text: Str) -> Reel {
+  number = text.to_int() else fail Mistake.bad_reel
+  Reel.of(number) else fail Mistake.bad_reel
+}
+
+// Rounding a finer time could give two scans the same key, so it's refused.
+fn parse_time(text: Str) -> Moment {
+  if text.cut('.').1 is some(fraction) and fraction.skip(0, digits) > 6 {
+    if fraction.skip(6, "0") < fraction.skip(0, digits) { fail Mistake.bad_time }
+  }
+
+  time.parse(text) else fail Mistake.bad_time
+}
+
+const digits = ascii_set("0123456789")
+
+fn parse_measurement(text: Str) -> Measurement {
+  Measurement.read(text) else fail Mistake.bad_measurement
+}
+
+// Reads CSV a line at a time.
+pub unique type ScanParser { rows: csv.LineReader }
+
+pub fn ScanParser.new() -> ScanParser { ScanParser { rows: csv.line_reader(',') } }
+
+// Returns none for a blank line or a header. Files that were joined have a header in the middle.
+pub fn ScanParser.parse(edit self, line: [u8]) -> Scan? {
+  match @rows.add_line(line) {
+    :row => {}
+    :need_input if not @rows.is_mid_row() => return none
+    :need_input | :invalid(_) => fail Mistake.bad_row
+  }
+
+  if @rows.row == columns { return none }
+  [reel, moment, moisture, thickness] = @rows.row else fail Mistake.bad_row
+  Scan {
+    key: Key { reel: parse_reel(reel), time: parse_time(moment) },
+    moisture: parse_measurement(moisture),
+    thickness: parse_measurement(thickness),
+  }
+}
+
+pub fn add_row(edit out: Text, scan: Scan) {
+  moisture = scan.moisture.text().without_trailing_zeros()
+  thickness = scan.thickness.text().without_trailing_zeros()
+  out.add("{scan.key.reel},{time.format(scan.key.time)},{moisture},{thickness}\n")
+}
+
+// Returns the keys that REEL or REEL@TIME names: a whole reel's, or just one.
+fn parse_place(text: Str) -> Range {
+  (number, moment) = text.cut('@')
+  reel = parse_reel(number)
+  if moment is some(given) {
+    key = Key { reel, time: parse_time(given) }
+    return Range { start: key, end: key.next() }
+  }
+
+  Range { start: Key { reel, time: start_of_time }, end: Key { reel, time: end_of_time } }
+}
+
+// Both ends are included. With no `to`, the range is just what `from` names.
+pub fn parse_range(from: Str, to: Str?) -> Range {
+  start = parse_place(from).start
+  end = parse_place(to else from).end
+  if end <= start { fail Mistake.backward_range }
+  Range { start, end }
+}
