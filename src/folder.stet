@@ -35,9 +35,13 @@ pub fn create(dir: Path, manifest: Manifest) {
   save_manifest(dir, manifest)
 }
 
+pub fn check_has_store(dir: Path) {
+  if not io.exists("{dir}/manifest") { fail FolderError.no_store }
+}
+
 // Waits until no other writer is at work, and keeps them out until the result is dropped.
 pub fn lock_for_writing(dir: Path) -> io.Lock {
-  if not io.exists("{dir}/manifest") { fail FolderError.no_store }
+  check_has_store(dir)
   io.lock("{dir}/lock")
 }
 
@@ -60,7 +64,9 @@ pub fn save_manifest(dir: Path, manifest: Manifest) {
 }
 
 fn read_extent(dir: Path, name: Str, extent: Extent) -> List<u8> {
-  claim if succeeds { result.size == extent.size and crc.crc32c(0, result) == extent.checksum }
+  claim if succeeds {
+    result.size == extent.size and crc.crc32c(0, result) == extent.checksum
+  }
 
   file = io.open("{dir}/{name}") catch io.Error { reason: :missing, .. } {
     fail FolderError.damaged(name)
@@ -81,8 +87,8 @@ pub fn read_log(dir: Path, log: Extent) -> Layer {
   contents = read_log_bytes(dir, log)
   var layers = List<Layer>(), at = 0
   while at < contents.size {
-    layer = bytes.try_decode_at<Layer>(contents, edit at)
-      else fail FolderError.damaged(log_name(log))
+    layer =
+      bytes.try_decode_at<Layer>(contents, edit at) else fail FolderError.damaged(log_name(log))
     layers.push(layer)
   }
 

@@ -30,6 +30,7 @@ pub fn Range.has(self, key: Key) -> Bool { @start <= key and key < @end }
 
 pub fn Range.overlaps(self, other: Range) -> Bool {
   claim result == any key: Key { @has(key) and other.has(key) }
+
   spec first = max(@start, other.start)
   prove if @start < other.end and other.start < @end { @has(first) and other.has(first) }
 
@@ -46,7 +47,9 @@ pub fn Range.intersection(self, other: Range) -> Range {
 
 // Returns the smallest range that includes both.
 pub fn Range.hull(self, other: Range) -> Range {
-  claim every key: Key { if @has(key) or other.has(key) { result.has(key) } }
+  claim every key: Key {
+    if @has(key) or other.has(key) { result.has(key) }
+  }
 
   Range { start: min(@start, other.start), end: max(@end, other.end) }
 }

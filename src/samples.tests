@@ -9,7 +9,9 @@ pub type Slot = Int where 0 <= it < 12
 // The slots from one to another, in either order, and with both included.
 pub data Stretch { a: Slot, b: Slot }
 
-pub fn key_at(slot: Slot) -> Key { Key { reel: slot / 4, time: Moment.epoch() + 1us * (slot % 4) } }
+pub fn key_at(slot: Slot) -> Key {
+  Key { reel: slot / 4, time: Moment.epoch() + 1us * (slot % 4) }
+}
 
 pub fn Stretch.has(self, slot: Slot) -> Bool { min(@a, @b) <= slot <= max(@a, @b) }
 
@@ -40,7 +42,10 @@ pub fn Model.write(edit self, write: Write) -> Layer {
       Layer.of_scans(scans)
     }
     :withdraw(stretch) => {
-      for slot in 0..12 { if stretch.has(slot) { @places[slot] = none } }
+      for slot in 0..12 {
+        if stretch.has(slot) { @places[slot] = none }
+      }
+
       Layer.of_withdrawal(stretch.range())
     }
   }
@@ -48,6 +53,9 @@ pub fn Model.write(edit self, write: Write) -> Layer {
 
 pub fn Model.read(self, stretch: Stretch = Stretch { a: 0, b: 11 }) -> List<Scan> {
   var scans = List<Scan>()
-  for slot in 0..12 { if stretch.has(slot) and @places[slot] is some(scan) { scans.push(scan) } }
+  for slot in 0..12 {
+    if stretch.has(slot) and @places[slot] is some(scan) { scans.push(scan) }
+  }
+
   scans
 }
