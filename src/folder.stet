@@ -1,9 +1,13 @@
-// The files in a store's folder: `manifest`, the log NUMBER.log, and `lock`.
+// The files in a store's folder: `manifest`, the log NUMBER.log, the runs NUMBER.run, and `lock`.
+// Writers take turns by locking `lock`. Readers share a lock on the folder, which only puts off the
+// removal of old files.
 import bytes
 import crc
+import file_changes
 import io
+import ./keys { Key }
 import ./layer { Layer, flatten }
-import ./manifest { Extent, Manifest }
+import ./manifest { Extent, Manifest, Run }
 
 pub type FolderError = no_store | already_a_store | damaged(Text)
 
@@ -19,9 +23,11 @@ pub FolderError is Shown {
 
 fn log_name(log: Extent) -> Text { "{log.number.zero_pad(6)}.log" }
 
+fn run_name(run: Extent) -> Text { "{run.number.zero_pad(6)}.run" }
+
 fn is_numbered_file(name: Str) -> Bool {
   (number, suffix) = name.cut('.')
-  number.size >= 6 and number.parse_digits(10) is not none and suffix == "log"
+  number.size >= 6 and number.parse_digits(10) is not none and (suffix == "log" or suffix == "run")
 }
 
 // Makes an empty store. Files that have lost their manifest count as a store, to keep them safe.
@@ -43,6 +49,12 @@ pub fn check_has_store(dir: Path) {
 pub fn lock_for_writing(dir: Path) -> io.Lock {
   check_has_store(dir)
   io.lock("{dir}/lock")
+}
+
+// Keeps every file that the manifest lists from now on, until the result is dropped.
+pub fn lock_for_reading(dir: Path) -> io.Lock {
+  check_has_store(dir)
+  io.lock("{dir}/", shared: true)
 }
 
 // The file is a checksum of four bytes, and then the manifest.
@@ -106,4 +118,50 @@ pub fn append_to_log(dir: Path, log: Extent, layer: Layer) -> Extent {
   file.write_at(log.size, record)
   file.sync()
   Extent { ..log, size: log.size + record.size, checksum: crc.crc32c(log.checksum, record) }
+}
+
+pub fn read_run(dir: Path, run: Run) -> Layer {
+  name = run_name(run.file)
+  bytes.try_decode<Layer>(read_extent(dir, name, run.file)) else fail FolderError.damaged(name)
+}
+
+// Saves a layer as a run, durably. It isn't part of the store until a saved manifest lists it.
+pub fn write_run(dir: Path, number: Size, level: Size, layer: Layer) -> Run {
+  require layer.entry_count() > 0
+  claim if succeeds {
+    every key: Key {
+      if layer.hides(key) { result.range.has(key) }
+    }
+  }
+
+  contents = bytes.encode(layer)
+  file = Extent { number, size: contents.size, checksum: crc.crc32c(0, contents) }
+  io.save("{dir}/{run_name(file)}", contents)
+  Run {
+    file,
+    level,
+    range: layer.span() else panic("a layer with entries has a span"),
+    scan_count: layer.scans.size,
+    withdrawal_count: layer.withdrawn.ranges.size,
+  }
+}
+
+fn has_readers(dir: Path) -> Bool {
+  _lock = io.lock("{dir}/", 0s) catch io.Error { reason: :busy, .. } { return true }
+  false
+}
+
+// Removes the logs and runs that were replaced, or that a killed writer left. The caller has to
+// hold the writers' lock. While there are readers, they're left for a later writer.
+pub fn remove_unused_files(dir: Path) {
+  manifest = read_manifest(dir)
+  var live = Set.of(manifest.runs.map(run => run_name(run.file)))
+  live.add(log_name(manifest.log))
+  _ = file_changes.remove_temps(dir)
+  unused = io.list_names(dir).filter(name => is_numbered_file(name) and not live.has(name))
+  if unused.is_empty() or has_readers(dir) { return }
+
+  // The manifest's writer may have been killed before it synced, and the one before needs these.
+  io.sync(dir)
+  for name in unused { io.remove("{dir}/{name}", durable: false) }
 }

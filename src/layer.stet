@@ -58,6 +58,19 @@ pub fn Layer.empty() -> Layer {
 
 pub fn Layer.entry_count(self) -> Int { @scans.size + @withdrawn.ranges.size }
 
+// Returns a range around all that this layer holds or withdraws, or none if it's empty.
+pub fn Layer.span(self) -> Range? {
+  claim every key: Key {
+    if @hides(key) { result is some(span) and span.has(key) }
+  }
+
+  claim (result is none) == (@scans.is_empty() and @withdrawn.ranges.is_empty())
+
+  if @scans.is_empty() { return @withdrawn.span() }
+  around_scans = Range { start: @scans[0].key, end: @scans[@scans.size - 1].key.next() }
+  around_scans.hull(@withdrawn.span() else around_scans)
+}
+
 // The scans may be in any order. Of those that share a key, the last one is kept.
 pub fn Layer.of_scans(scans: [Scan]) -> Layer {
   claim every scan in result.scans { scans.has(scan) }

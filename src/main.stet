@@ -4,6 +4,7 @@ import io
 import ./folder
 import ./keys { Range, everything }
 import ./layer { Layer, Scan }
+import ./manifest { Sizes }
 import ./notation { Mistake, ScanParser }
 import ./store
 
@@ -11,7 +12,7 @@ import ./store
 // FROM and TO are each REEL or REEL@TIME, and both are included. FROM alone is one reel or one
 // scan.
 type Command =
-  | create(store: cli.File)                           // make an empty store in a folder
+  | create(store: cli.File, Sizes)                    // make an empty store in a folder
   | load(store: cli.File, file: cli.File?, Load)      // add scans from CSV, or standard input
   | read(store: cli.File, from: Text?, to: Text?)     // print a range as CSV, or everything
   | withdraw(store: cli.File, from: Text, to: Text?)  // remove the scans that a range has now
@@ -33,6 +34,7 @@ fn write_and_acknowledge(dir: Path, change: Layer, acknowledgment: Str) {
 
   store.write(dir, change)
   io.write_stdout("{acknowledgment}\n")
+  store.maintain(dir)
 }
 
 // A load in progress. `count` includes the scans in `batch`, and `last_line` is the latest one's.
@@ -80,7 +82,7 @@ fn print_scans(dir: Path, range: Range) {
 
 fn run(command: Command) {
   match command {
-    :create(dir) => store.create(dir.path())
+    :create(dir, sizes) => store.create(dir.path(), sizes)
     :load(dir, file, options) => load(dir.path(), file, options.batch)
     :read(dir, from, to) => {
       range = if from is some(first) { notation.parse_range(first, to) } else { everything }

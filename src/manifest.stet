@@ -1,10 +1,44 @@
 // The manifest says which files make up the store. Saving it is the one step that changes what a
 // reader sees, so bytes that it doesn't account for were never acknowledged.
 import bytes { Bytes }
+import cli
+import ./keys { Range }
 
 // The first `size` bytes of a numbered file, and their CRC-32C.
 pub data Extent { number: Size, size: Size = 0, checksum: u32 = 0 }
 
-pub data Manifest { log: Extent = Extent { number: 1 }, logged_entries: Size = 0 }
+// A file that holds one layer, and never changes. All its scans and withdrawals lie in `range`.
+pub data Run { file: Extent, level: Size, range: Range, scan_count: Size, withdrawal_count: Size }
+
+// Runs are listed oldest first, so the deepest level leads. Those at level 0 may overlap. At any
+// other level they don't, and they're in order of their keys.
+pub type Runs = List<Run> where every at in 1..it.size { may_precede(it[at - 1], it[at]) }
+
+fn may_precede(run: Run, next: Run) -> Bool {
+  if run.level != next.level { return run.level > next.level }
+  run.level == 0 or run.range.end <= next.range.start
+}
+
+pub type RunSize = Int where it >= 1
+
+pub data Sizes {
+  run_size: RunSize = 65_536,  // how many scans fill the log, or a run
+}
+
+pub Sizes is cli.Cli
+
+pub data Manifest {
+  sizes: Sizes,
+  log: Extent = Extent { number: 1 },
+  logged_entries: Size = 0,
+  runs: Runs = [],
+  next_number: Size = 2,
+}
 
 pub Manifest is Bytes { is_saved = true }
+
+// Returns a number for a new file, which no saved manifest has listed.
+pub fn Manifest.take_number(edit self) -> Size {
+  @next_number += 1
+  @next_number - 1
+}

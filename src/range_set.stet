@@ -46,6 +46,17 @@ pub fn RangeSet.has(self, key: Key) -> Bool {
   at < @ranges.size and @ranges[at].has(key)
 }
 
+// Returns a range around the whole set, or none if it's empty.
+pub fn RangeSet.span(self) -> Range? {
+  claim every key: Key {
+    if covers(@ranges, key) { result is some(span) and span.has(key) }
+  }
+
+  claim (result is none) == @ranges.is_empty()
+
+  (try @ranges.first()).hull(try @ranges.last())
+}
+
 pub fn RangeSet.union(self, other: RangeSet) -> RangeSet {
   claim every key: Key {
     covers(result.ranges, key) == (covers(@ranges, key) or covers(other.ranges, key))

@@ -11,13 +11,15 @@ fn scans_in(range: Range) -> List<Scan> {
   found
 }
 
+type SmallSize = Int where 1 <= it <= 4
 type Writes = List<Write> where it.size <= 30
 
-test "the store reads as the model does" (writes: Writes, window: Stretch) {
-  create("db")
+test "the store reads as the model does" (run_size: SmallSize, writes: Writes, window: Stretch) {
+  create("db", Sizes { run_size })
   var model = Model.new()
   for each_write in writes {
     write("db", model.write(each_write))
+    maintain("db")
     expect scans_in(everything) == model.read()
     expect scans_in(window.range()) == model.read(window)
   }
@@ -52,4 +54,14 @@ test "a store isn't created over another, even one that has lost its manifest" {
   io.remove("db/manifest")
   expect create("db") fails folder.FolderError.already_a_store
   expect scans_in(everything) fails folder.FolderError.no_store
+}
+
+test "a full log becomes a run, and only the store's own old files are removed" {
+  create("db", Sizes { run_size: 2 })
+  io.save("db/shift.log", "the engineer's notes")
+  io.save("db/000009.run", "half of a run")
+  var model = Model.new()
+  write("db", model.write(:load([1, 2])))
+  maintain("db")
+  expect io.list_names("db") == ["000002.run", "lock", "manifest", "shift.log"]
 }
