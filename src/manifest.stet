@@ -20,9 +20,11 @@ fn may_precede(run: Run, next: Run) -> Bool {
 }
 
 pub type RunSize = Int where it >= 1
+pub type Growth = Int where it >= 2
 
 pub data Sizes {
   run_size: RunSize = 65_536,  // how many scans fill the log, or a run
+  growth: Growth = 8,  // how many times larger each level is than the last
 }
 
 pub Sizes is cli.Cli
