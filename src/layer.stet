@@ -165,6 +165,39 @@ pub fn Layer.within(self, window: Range) -> Layer {
   Layer { scans: copy @scans[from..to], withdrawn: @withdrawn.within(window) }
 }
 
+// Discards the withdrawals that have nothing left to hide. `below` has to include the key of every
+// scan in an older layer.
+pub fn Layer.without_spent_withdrawals(self, below: [Range]) -> Layer {
+  claim result.scans == @scans
+  claim every key: Key {
+    if result.withdraws(key) { @withdraws(key) }
+  }
+
+  claim every key: Key {
+    if @withdraws(key) and covers(below, key) { result.withdraws(key) }
+  }
+
+  claim if below.is_empty() {
+    every key: Key { not result.withdraws(key) }
+  }
+
+  needed = @withdrawn.ranges.filter(range => below.any(older => older.overlaps(range)))
+  Layer { scans: @scans, withdrawn: RangeSet.of(needed) }
+}
+
+// Returns the keys at which to cut this layer, in order, so that each piece has at most `size`
+// scans and begins at most `size` withdrawals.
+pub fn Layer.cut_points(self, size: Int) -> List<Key> {
+  require size >= 1
+
+  var cuts = List<Key>()
+  for at in size..@scans.size by size { cuts.push(@scans[at].key) }
+  for at in size..@withdrawn.ranges.size by size { cuts.push(@withdrawn.ranges[at].start) }
+  cuts.sort()
+  cuts.dedup()
+  cuts
+}
+
 // The harm that a merge must never do, whatever lies below the two layers.
 pub proof fn merging_revives_nothing(newer: Layer, older: Layer, key: Key) {
   claim if newer.hides(key) or older.hides(key) { newer.over(older).hides(key) }

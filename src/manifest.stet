@@ -24,7 +24,7 @@ pub type Growth = Int where it >= 2
 
 pub data Sizes {
   run_size: RunSize = 65_536,  // how many scans fill the log, or a run
-  growth: Growth = 8,  // how many times larger each level is than the last
+  growth: Growth = 8,          // how many times larger each level is than the last
 }
 
 pub Sizes is cli.Cli

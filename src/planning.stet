@@ -44,7 +44,7 @@ proof fn all_pairs_in_order(runs: Runs, count: Size) {
 }
 
 // Returns a range around all the runs, or none if there aren't any.
-fn span_of(runs: [Run]) -> Range? {
+pub fn span_of(runs: [Run]) -> Range? {
   claim (result is none) == runs.is_empty()
   claim if result is some(span) {
     every run in runs { span.start <= run.range.start and run.range.end <= span.end }

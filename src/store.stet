@@ -1,10 +1,12 @@
 // The storage engine. A store is a folder, and each call here starts from that folder's manifest.
 // So there's no separate recovery, and any number of processes can use a store together.
+import ./compaction
 import ./folder
 import ./keys { Range }
 import ./layer { Layer, Scan }
 import ./manifest { Extent, Manifest, Sizes }
 import ./merging
+import ./planning
 
 pub fn create(dir: Path, sizes: Sizes = Sizes {}) { folder.create(dir, Manifest { sizes }) }
 
@@ -18,6 +20,7 @@ pub fn write(dir: Path, change: Layer) {
   claim if succeeds { folder.save_manifest returned _ }
 
   _lock = folder.lock_for_writing(dir)
+  folder.remove_unused_files(dir)  // A compaction that was killed may have filled the disk.
   var manifest = folder.read_manifest(dir)
   manifest.log = folder.append_to_log(dir, manifest.log, change)
   manifest.logged_entries += change.entry_count()
@@ -46,10 +49,45 @@ fn flush(dir: Path, edit manifest: Manifest) {
   folder.save_manifest(dir, manifest)
 }
 
-// Flushes the log if it's full. Call this after a write, once that has been acknowledged.
-pub fn maintain(dir: Path) {
+// Takes a writer's turn to rearrange the store's files, and removes those that end up unused.
+fn rearrange<E>(dir: Path, work: fn(edit Manifest) fails E) {
   _lock = folder.lock_for_writing(dir)
   var manifest = folder.read_manifest(dir)
-  if manifest.logged_entries >= manifest.sizes.run_size { flush(dir, edit manifest) }
+  work(edit manifest) catch e {
+    // What it wrote may have filled the disk. The first failure is the one to report.
+    folder.remove_unused_files(dir) catch _ {}
+    fail e
+  }
+
   folder.remove_unused_files(dir)
+}
+
+fn run_due_compactions(dir: Path, edit manifest: Manifest) {
+  while planning.next_due(manifest.runs, manifest.sizes) is some(plan) {
+    compaction.carry_out(dir, edit manifest, plan)
+  }
+}
+
+// Flushes the log if it's full, and compacts the levels that are. Call this after a write, once
+// that has been acknowledged.
+pub fn maintain(dir: Path) {
+  rearrange(dir, (edit manifest) => {
+    if manifest.logged_entries >= manifest.sizes.run_size { flush(dir, edit manifest) }
+    run_due_compactions(dir, edit manifest)
+  })
+}
+
+// Flushes the log, and merges `level` into the next. With no level it merges them all, which leaves
+// no withdrawal, and no scan that's hidden.
+pub fn compact(dir: Path, level: Size? = none) {
+  rearrange(dir, (edit manifest) => {
+    flush(dir, edit manifest)
+    requested = match level {
+      some(source) => planning.whole_level(manifest.runs, source)
+      none => planning.all_levels(manifest.runs)
+    }
+
+    if requested is some(plan) { compaction.carry_out(dir, edit manifest, plan) }
+    run_due_compactions(dir, edit manifest)
+  })
 }

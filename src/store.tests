@@ -1,6 +1,8 @@
 import io
+import random
 import system { FakeDisk }
 import ./keys { everything }
+import ./manifest { Run }
 import ./samples { Model, Stretch, Write }
 
 with Fs, Disk, FileInfo, FileControl = FakeDisk.new()
@@ -11,18 +13,93 @@ fn scans_in(range: Range) -> List<Scan> {
   found
 }
 
-type SmallSize = Int where 1 <= it <= 4
-type Writes = List<Write> where it.size <= 30
+fn runs() -> List<Run> { folder.read_manifest("db").runs }
 
-test "the store reads as the model does" (run_size: SmallSize, writes: Writes, window: Stretch) {
-  create("db", Sizes { run_size })
+type SmallSize = Int where 1 <= it <= 4
+type SmallLevel = Int where 0 <= it <= 3
+type Step = change(Write) | compact_level(SmallLevel) | compact_all
+type Steps = List<Step> where it.size <= 30
+
+fn take_step(edit model: Model, step: Step) {
+  match step {
+    :change(change) => {
+      write("db", model.write(change))
+      maintain("db")
+    }
+    :compact_level(level) => compact("db", level)
+    :compact_all => {
+      compact("db")
+      expect runs().all(run => run.withdrawal_count == 0)
+      expect runs().sum(run => run.scan_count) == model.read().size
+    }
+  }
+
+  expect scans_in(everything) == model.read()
+}
+
+test "the store reads as the model does" (run_size: SmallSize, steps: Steps, window: Stretch) {
+  set_time_limit(120s)
+  create("db", Sizes { run_size, growth: 2 })
   var model = Model.new()
-  for each_write in writes {
-    write("db", model.write(each_write))
-    maintain("db")
-    expect scans_in(everything) == model.read()
+  for step in steps {
+    take_step(edit model, step)
     expect scans_in(window.range()) == model.read(window)
   }
+}
+
+// Generated steps often empty the store. These use narrow withdrawals and no full compaction, so
+// that old scans and their withdrawals lie at many levels together.
+test "a long history over many levels reads as the model does" {
+  set_time_limit(120s)
+  var rng = random.new(u64(each(0..8))), model = Model.new(), deepest_withdrawal = 0
+  create("db", Sizes { run_size: 1 + rng.below(3), growth: 2 })
+  for _ in 0..150 {
+    slot = rng.below(12)
+    take_step(edit model, match rng.below(6) {
+      0 => :compact_level(rng.below(4))
+      1 | 2 => :change(:withdraw(Stretch { a: slot, b: min(slot + rng.below(4), 11) }))
+      else => :change(:load([slot, rng.below(12)]))
+    })
+
+    for run in runs() {
+      if run.withdrawal_count > 0 { deepest_withdrawal = max(deepest_withdrawal, run.level) }
+    }
+  }
+
+  expect deepest_withdrawal >= 2
+}
+
+test "a withdrawal is kept until it reaches the scans that it hides, and then discarded" {
+  create("db")
+  var model = Model.new()
+  take_step(edit model, :change(:load([0, 1, 2, 3])))
+  for level in 0..3 { take_step(edit model, :compact_level(level)) }
+
+  take_step(edit model, :change(:withdraw(Stretch { a: 1, b: 2 })))
+  take_step(edit model, :change(:withdraw(Stretch { a: 8, b: 9 })))  // This one hides nothing.
+  take_step(edit model, :change(:load([2])))
+  for level in 0..2 {
+    take_step(edit model, :compact_level(level))
+    expect runs().map(run => (run.level, run.scan_count, run.withdrawal_count))
+      == [(3, 4, 0), (level + 1, 1, 1)]
+  }
+
+  take_step(edit model, :compact_level(2))
+  expect runs().map(run => (run.level, run.scan_count, run.withdrawal_count)) == [(3, 3, 0)]
+}
+
+test "a compaction that fills the disk gives the room back" {
+  create("db", Sizes { run_size: 2 })
+  var model = Model.new()
+  for _ in 0..2 {
+    take_step(edit model, :change(:load([0, 1, 2, 3, 4, 5, 6, 7])))
+  }
+
+  names = io.list_names("db")
+  Fs.free_bytes = runs()[0].file.size
+  expect compact("db") fails io.Error { reason: :full, .. }
+  expect io.list_names("db") == names
+  expect scans_in(everything) == model.read()
 }
 
 test "a torn end of the log is ignored, and then written over" {

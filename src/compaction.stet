@@ -1,0 +1,56 @@
+// Carries out a compaction's plan: merges its runs, and writes the result as new ones.
+import ./folder
+import ./keys { Range }
+import ./layer { Layer }
+import ./manifest { Manifest, Run }
+import ./merging
+import ./planning { Plan }
+
+// Cuts the merged data into runs. `pending` is what doesn't fill one yet.
+type Output { level: Size, pending: Layer = Layer.empty(), runs: List<Run> = [] }
+
+fn Output.write(edit self, dir: Path, edit manifest: Manifest, layer: Layer) {
+  if layer.entry_count() == 0 { return }
+  @runs.push(folder.write_run(dir, manifest.take_number(), @level, layer))
+}
+
+// The layer's keys have to come after all that were added before.
+fn Output.add(edit self, dir: Path, edit manifest: Manifest, layer: Layer) {
+  joined = layer.over(@pending)
+  span = joined.span() else return
+  var start = span.start
+  for end in joined.cut_points(manifest.sizes.run_size) {
+    @write(dir, edit manifest, joined.within(Range { start, end }))
+    start = end
+  }
+
+  @pending = joined.within(Range { start, end: span.end })
+}
+
+// Writes the runs that replace the plan's inputs, and returns them.
+fn write_outputs(dir: Path, edit manifest: Manifest, plan: Plan) -> List<Run> {
+  inputs = manifest.runs.filter(run => plan.takes(run))
+  span = planning.span_of(inputs) else panic("a plan takes at least one run")
+
+  // A lone run goes down a level without being rewritten, unless it has withdrawals to discard.
+  if inputs is [only] and only.withdrawal_count == 0 { return [Run { ..only, level: plan.target }] }
+
+  below = plan.ranges_below(manifest.runs)
+  var output = Output { level: plan.target }
+  merging.each_window(dir, inputs, span, (_, merged) => {
+    output.add(dir, edit manifest, merged.without_spent_withdrawals(below))
+  })
+
+  output.write(dir, edit manifest, output.pending)
+  output.runs
+}
+
+// The store changes only at the end, when the manifest is saved.
+pub fn carry_out(dir: Path, edit manifest: Manifest, plan: Plan) {
+  proved require plan.keeps_order(manifest.runs)
+
+  outputs = write_outputs(dir, edit manifest, plan)
+  manifest.runs = plan.apply(manifest.runs, outputs)
+  folder.save_manifest(dir, manifest)
+  folder.remove_unused_files(dir)
+}
