@@ -12,10 +12,12 @@ import ./store
 // FROM and TO are each REEL or REEL@TIME, and both are included. FROM alone is one reel or one
 // scan.
 type Command =
-  | create(store: cli.File, Sizes)                    // make an empty store in a folder
-  | load(store: cli.File, file: cli.File?, Load)      // add scans from CSV, or standard input
-  | read(store: cli.File, from: Text?, to: Text?)     // print a range as CSV, or everything
+  | create(store: cli.File, Sizes)  // make an empty store in a folder
+  | load(store: cli.File, file: cli.File?, Load)  // add scans from CSV, or standard input
+  | read(store: cli.File, from: Text?, to: Text?)  // print a range as CSV, or everything
   | withdraw(store: cli.File, from: Text, to: Text?)  // remove the scans that a range has now
+  | compact(store: cli.File, Compact)  // merge the runs, and free what's withdrawn or replaced
+  | status(store: cli.File)  // show what the log and each level hold
 
 Command is cli.Cli
 
@@ -25,6 +27,12 @@ data Load {
 
 Load is cli.Cli
 type BatchSize = Int where it >= 1
+
+data Compact {
+  level: Size?,  // only merge level N into the next
+}
+
+Compact is cli.Cli
 
 data BadLine { number: Int, mistake: Mistake }
 
@@ -80,7 +88,25 @@ fn print_scans(dir: Path, range: Range) {
   })
 }
 
-fn run(command: Command) {
+// The counts are of what's stored, so they include scans that a newer level hides.
+fn print_status(dir: Path) {
+  manifest = folder.read_manifest(dir)
+  var report = "log: {manifest.logged_entries.with_noun("entry", "entries")}\n"
+  for runs in manifest.runs.reversed().chunks_by(run => run.level) {
+    counts = [
+      runs.size.with_noun("run", "runs"),
+      runs.sum(run => run.scan_count).with_noun("scan", "scans"),
+      runs.sum(run => run.withdrawal_count).with_noun("withdrawal", "withdrawals"),
+      runs.sum(run => run.file.size).with_noun("byte", "bytes"),
+    ]
+
+    report.add("level {runs[0].level}: {counts.join(", ")}\n")
+  }
+
+  io.write_stdout(report)
+}
+
+fn execute(command: Command) {
   match command {
     :create(dir, sizes) => store.create(dir.path(), sizes)
     :load(dir, file, options) => load(dir.path(), file, options.batch)
@@ -92,12 +118,14 @@ fn run(command: Command) {
       withdrawal = Layer.of_withdrawal(notation.parse_range(from, to))
       write_and_acknowledge(dir.path(), withdrawal, "withdrawn")
     }
+    :compact(dir, options) => store.compact(dir.path(), options.level)
+    :status(dir) => print_status(dir.path())
   }
 }
 
 fn main() -> u8 {
   command = cli.read<Command>("historian") catch e { return cli.report(e) }
-  run(command) catch e {
+  execute(command) catch e {
     return match e {
       BadLine(bad) => io.report(1, "historian: line {bad.number}: {bad.mistake.message}")
       Mistake(mistake) => io.report(2, "historian: {mistake.message}")

@@ -35,6 +35,30 @@ test "scans are loaded, read in order, withdrawn and corrected" {
   })
 }
 
+// Returns the lines of `status`, without the sizes in bytes.
+fn levels() -> List<Text> {
+  output_of("status db").lines().map(line => Text(line.cut_last(',').0))
+}
+
+test "status follows a withdrawal down the levels" {
+  with_store(() => {
+    for command in ["load db scans.csv", "compact db", "compact db --level 1", "withdraw db 7"] {
+      _ = output_of(command)
+    }
+
+    expect levels() == ["log: 1 entry", "level 2: 1 run, 4 scans, 0 withdrawals"]
+    _ = output_of("compact db --level 0")
+    expect levels() == [
+      "log: 0 entries",
+      "level 1: 1 run, 0 scans, 1 withdrawal",
+      "level 2: 1 run, 4 scans, 0 withdrawals",
+    ]
+    _ = output_of("compact db")
+    expect levels() == ["log: 0 entries", "level 2: 1 run, 1 scan, 0 withdrawals"]
+    expect output_of("read db") == heading + row(8, 0, 6)
+  })
+}
+
 test "a load stops at a bad line, and keeps what came before it" {
   with_store(() => {
     expect run_command("load db", input: row(1, 0, 5) + "\n1,2\n" + row(1, 1, 5)) == CommandResult {
@@ -69,9 +93,12 @@ test "mistakes are reported, each with its exit code" {
       == CommandResult { exit_code: 2, stderr: "historian: the range ends before it begins\n" }
     expect run_command("load db x")
       == CommandResult { exit_code: 3, stderr: "historian: \"x\": no such file or folder\n" }
-    expect run_command(each("read typo", "load typo", "withdraw typo 1")) == CommandResult {
-      exit_code: 3,
-      stderr: "historian: there's no store in that folder: it has no manifest\n",
-    }
+    expect run_command(
+      each("read typo", "load typo", "withdraw typo 1", "compact typo", "status typo")
+    )
+      == CommandResult {
+        exit_code: 3,
+        stderr: "historian: there's no store in that folder: it has no manifest\n",
+      }
   })
 }
