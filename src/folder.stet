@@ -35,6 +35,7 @@ pub fn create(dir: Path, manifest: Manifest) {
   io.make_folders(dir)
   _lock = io.lock("{dir}/lock")
   if io.list_names(dir).any(name => name == "manifest" or is_numbered_file(name)) {
+    io.sync(dir)  // The run that made it may have been killed before it synced.
     fail FolderError.already_a_store
   }
 

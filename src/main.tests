@@ -1,21 +1,8 @@
 // These tests run the real command on a simulated machine.
 import server/scenarios { CommandResult, read_file, run_command, start_command, becomes_true }
+import ./commands { heading, output_of, row }
 
 with scenarios
-
-const heading = "reel,time,moisture,thickness\n"
-
-// A row as `read` prints it.
-fn row(reel: Int, minute: Int, moisture: Int) -> Text {
-  "{reel},2027-01-06T08:{minute.zero_pad(2)}:00.000Z,{moisture},104.5\n"
-}
-
-// Runs a command that has to succeed, and returns what it printed.
-fn output_of(arguments: Str, input: Str = "") -> Text {
-  ended = run_command(arguments, input: input)
-  expect ended.exit_code == 0 and ended.stderr == ""
-  ended.stdout
-}
 
 fn with_store(scene: fn()) {
   files = heading + row(8, 0, 6) + row(7, 1, 99) + row(7, 0, 5) + row(7, 2, 98)

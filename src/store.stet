@@ -43,6 +43,8 @@ fn flush(dir: Path, edit manifest: Manifest) {
   logged = folder.read_log(dir, manifest.log)
   if logged.entry_count() == 0 { return }
   run = folder.write_run(dir, manifest.take_number(), 0, logged)
+
+  // allow(slow-guard): one pass over the list costs far less than saving it.
   manifest.runs = manifest.runs + [run]
   manifest.log = Extent { number: manifest.take_number() }
   manifest.logged_entries = 0

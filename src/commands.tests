@@ -1,0 +1,16 @@
+// Helpers for the tests that run the real command on a simulated machine.
+import server/scenarios { run_command }
+
+pub const heading = "reel,time,moisture,thickness\n"
+
+// A row as `read` prints it.
+pub fn row(reel: Int, minute: Int, moisture: Int) -> Text {
+  "{reel},2027-01-06T08:{minute.zero_pad(2)}:00.000Z,{moisture},104.5\n"
+}
+
+// Runs a command that has to succeed, and returns what it printed.
+pub fn output_of(arguments: Str, input: Str = "") -> Text {
+  ended = run_command(arguments, input: input)
+  expect ended.exit_code == 0 and ended.stderr == ""
+  ended.stdout
+}

@@ -1,0 +1,110 @@
+// These tests kill the real command, cut its power, fail its disk and damage its files.
+import server/scenarios {
+  check_all_or_nothing, main_host, power_loss, read_file_bytes, run_command, write_file,
+}
+import ./commands { heading, output_of, row }
+import ./main
+
+with scenarios
+
+// Reel 2 was withdrawn, and then one of its scans was corrected.
+const stored = heading
+  + row(1, 0, 5)
+  + row(2, 1, 6)
+  + row(3, 0, 7)
+  + row(4, 0, 7)
+  + row(5, 0, 7)
+  + row(6, 0, 7)
+  + row(7, 0, 7)
+  + row(8, 0, 7)
+
+// The faulty scans are at level 2, their withdrawal is at level 0, and the log has one scan. So one
+// more write sets off a flush, a merge of level 0, and then a merge that discards the withdrawal.
+fn with_brimming_store(scene: fn()) {
+  scenarios.run(main.main, autostart: false, files: [("new.csv", row(2, 0, 8))], () => {
+    _ = output_of("create db --run-size 2 --growth 2")
+    _ = output_of("load db", row(1, 0, 5) + row(2, 0, 99) + row(2, 1, 99) + row(2, 2, 99))
+    for level in 0..2 { _ = output_of("compact db --level {level}") }
+    _ = output_of("withdraw db 2")
+    _ = output_of("load db", row(2, 1, 6))
+    _ = output_of("load db", row(3, 0, 7) + row(4, 0, 7))
+    _ = output_of("load db", row(5, 0, 7) + row(6, 0, 7) + row(7, 0, 7))
+    _ = output_of("load db", row(8, 0, 7))
+    scene()
+  })
+}
+
+test "one more write to the brimming store merges at two levels" {
+  with_brimming_store(() => {
+    expect output_of("read db") == stored
+    expect output_of("status db").contains("level 0: 3 runs, 6 scans, 1 withdrawal,")
+    _ = output_of("load db new.csv")
+    status = output_of("status db")
+    expect not status.contains("level 0") and not status.contains("1 withdrawal")
+  })
+}
+
+test "a command that's cut short happens wholly or not at all" {
+  set_time_limit(300s)
+  command = each("load db new.csv", "withdraw db 1 3", "compact db")
+  with_brimming_store(() => check_all_or_nothing(command, reads: ["read db"]))
+}
+
+test "whatever fails, all that was acknowledged is there afterward" {
+  set_time_limit(300s)
+  with_brimming_store(() => {
+    batches = [row(9, 0, 1), row(9, 1, 2)]
+    (withdrawal, load) = simulate(
+      () => (
+        run_command("withdraw db 1"),
+        run_command("load db --batch 1", input: batches.join("")),
+      )
+    )
+
+    // A later write has to build on whatever was left, and the result has to be durable too.
+    _ = output_of("load db", row(10, 0, 3))
+    power_loss()
+    found = output_of("read db")
+    expect output_of("read db 2 8") == stored.replace(row(1, 0, 5), "")
+    expect found.ends_with(row(10, 0, 3))
+    if withdrawal.stdout == "withdrawn\n" { expect output_of("read db 1") == heading }
+    for at, _ in load.stdout.lines() { expect found.contains(batches[at]) }
+    _ = output_of("compact db")
+    expect output_of("read db") == found
+  })
+}
+
+test "a store whose creation was cut short can be created again" {
+  scenarios.run(main.main, autostart: false, () => {
+    created = simulate(() => run_command("create db"))
+    if created.exit_code != 0 { _ = run_command("create db") }
+    _ = output_of("load db", row(1, 0, 5))
+    power_loss()
+    expect output_of("read db") == heading + row(1, 0, 5)
+  })
+}
+
+test "a damaged file is reported, by a read and by a compaction" (
+  choice: u8,
+  position: u16,
+  is_cut: Bool,
+) {
+  set_time_limit(120s)
+  with_brimming_store(() => {
+    paths = main_host()
+      .edit_disk((edit disk) => disk.files.keys())
+      .filter(path => path.contains("db/") and not path.ends_with("lock"))
+    expect paths.size == 6  // The manifest, the log and four runs.
+    path = paths[Int(choice) % paths.size]
+    var contents = read_file_bytes(path) else panic("it was listed")
+    at = Int(position) % contents.size
+    if is_cut { contents.truncate(at) } else { contents[at] ^= 1 }
+    write_file(path, contents)
+
+    for command in ["read db", "compact db", "read db"] {
+      ended = run_command(command)
+      expect ended.exit_code == 3 and ended.stderr.ends_with("is damaged or missing\n")
+      expect stored.starts_with(ended.stdout)
+    }
+  })
+}
