@@ -142,3 +142,18 @@ test "a full log becomes a run, and only the store's own old files are removed" 
   maintain("db")
   expect io.list_names("db") == ["000002.run", "lock", "manifest", "shift.log"]
 }
+
+test "a slow reader keeps its runs, and a later writer removes them" {
+  create("db", Sizes { run_size: 1 })
+  var model = Model.new(), found = List<Scan>()
+  for slot in 0..3 { take_step(edit model, :change(:load([slot]))) }
+  read("db", everything, scans => {
+    found.extend(scans)
+    write("db", Layer.of_withdrawal(everything))
+    compact("db")
+  })
+
+  expect found == model.read()
+  maintain("db")
+  expect io.list_names("db") == ["lock", "manifest"]
+}

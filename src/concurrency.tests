@@ -1,0 +1,34 @@
+// These tests run several commands on one store at the same time.
+import tasks
+import server/scenarios { check_concurrent, run_command }
+import ./commands { heading, output_of, row }
+import ./main
+
+with scenarios
+
+// With a run size of 1 every write flushes, and the next one here also merges level 0.
+fn with_busy_store(scene: fn()) {
+  scenarios.run(main.main, autostart: false, files: [("new.csv", row(2, 0, 8))], () => {
+    _ = output_of("create db --run-size 1 --growth 2")
+    for reel in 1..=3 { _ = output_of("load db", row(reel, 0, 99)) }
+    scene()
+  })
+}
+
+test "two commands at once act as if one ran after the other" {
+  set_time_limit(300s)
+  commands = ["load db new.csv", "withdraw db 2 3", "compact db", "read db"]
+  (first, second) = (commands[each(0..4)], commands[each(0..4)])
+  with_busy_store(() => check_concurrent(first, second, reads: ["read db"]))
+}
+
+test "four commands at once lose none of each other's work" {
+  set_time_limit(300s)
+  with_busy_store(() => {
+    commands = ["load db new.csv", "withdraw db 3", "compact db", "read db 1"]
+    ended = simulate(only: [], () => tasks.map(commands, command => run_command(command)))
+    expect ended.all(command => command.exit_code == 0)
+    expect ended[3].stdout == heading + row(1, 0, 99)
+    expect output_of("read db") == heading + row(1, 0, 99) + row(2, 0, 8)
+  })
+}
