@@ -1,4 +1,4 @@
-// The files in a store's folder: `manifest`, the log NUMBER.log, the runs NUMBER.run, and `lock`.
+// The files in a store's folder: `manifest`, the log NUMBER.wal, the runs NUMBER.run, and `lock`.
 // Writers take turns by locking `lock`. Readers share a lock on the folder, which only puts off the
 // removal of old files.
 import bytes
@@ -21,13 +21,13 @@ pub FolderError is Shown {
   }
 }
 
-fn log_name(log: Extent) -> Text { "{log.number.zero_pad(6)}.log" }
+fn log_name(log: Extent) -> Text { "{log.number.zero_pad(6)}.wal" }
 
 fn run_name(run: Extent) -> Text { "{run.number.zero_pad(6)}.run" }
 
 fn is_numbered_file(name: Str) -> Bool {
   (number, suffix) = name.cut('.')
-  number.size >= 6 and number.parse_digits(10) is not none and (suffix == "log" or suffix == "run")
+  number.size >= 6 and number.parse_digits(10) is not none and (suffix == "wal" or suffix == "run")
 }
 
 // Makes an empty store. Files that have lost their manifest count as a store, to keep them safe.
@@ -155,6 +155,8 @@ fn has_readers(dir: Path) -> Bool {
 // Removes the logs and runs that were replaced, or that a killed writer left. The caller has to
 // hold the writers' lock. While there are readers, they're left for a later writer.
 pub fn remove_unused_files(dir: Path) {
+  claim before io.remove(_, _) { has_readers(dir) returned false and io.sync(dir) returned _ }
+
   manifest = read_manifest(dir)
   var live = Set.of(manifest.runs.map(run => run_name(run.file)))
   live.add(log_name(manifest.log))

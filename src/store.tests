@@ -106,7 +106,7 @@ test "a torn end of the log is ignored, and then written over" {
   create("db")
   var model = Model.new()
   write("db", model.write(:load([1, 2])))
-  io.save("db/000001.log", io.read("db/000001.log") + List.filled(500, u8(0xa2)))
+  io.save("db/000001.wal", io.read("db/000001.wal") + List.filled(500, u8(0xa2)))
   expect scans_in(everything) == model.read()
 
   write("db", model.write(:withdraw(Stretch { a: 0, b: 1 })))
@@ -117,11 +117,11 @@ test "a log that has lost its last withdrawal is refused" {
   create("db")
   var model = Model.new()
   write("db", model.write(:load([1, 2])))
-  before = io.read("db/000001.log")
+  before = io.read("db/000001.wal")
   write("db", model.write(:withdraw(Stretch { a: 0, b: 1 })))
-  io.save("db/000001.log", before)
-  expect scans_in(everything) fails folder.FolderError.damaged("000001.log")
-  expect write("db", model.write(:load([3]))) fails folder.FolderError.damaged("000001.log")
+  io.save("db/000001.wal", before)
+  expect scans_in(everything) fails folder.FolderError.damaged("000001.wal")
+  expect write("db", model.write(:load([3]))) fails folder.FolderError.damaged("000001.wal")
 }
 
 test "a store isn't created over another, even one that has lost its manifest" {
@@ -135,12 +135,12 @@ test "a store isn't created over another, even one that has lost its manifest" {
 
 test "a full log becomes a run, and only the store's own old files are removed" {
   create("db", Sizes { run_size: 2 })
-  io.save("db/shift.log", "the engineer's notes")
+  io.save("db/20270106.log", "the engineer's notes")
   io.save("db/000009.run", "half of a run")
   var model = Model.new()
   write("db", model.write(:load([1, 2])))
   maintain("db")
-  expect io.list_names("db") == ["000002.run", "lock", "manifest", "shift.log"]
+  expect io.list_names("db") == ["000002.run", "20270106.log", "lock", "manifest"]
 }
 
 test "a slow reader keeps its runs, and a later writer removes them" {
