@@ -18,3 +18,23 @@
 5. Compaction never changes what I read.
 6. Commands that run at the same time don't lose or mix up each other's work.
 7. If a file is damaged, I'm told so, and never given wrong readings.
+
+## Other rules
+- A reel is a whole number from 0 up. Measurements have no set unit or plausible range, since a faulty
+  sensor's values have to be stored too.
+- Nothing is rounded. A measurement with more than six decimals is refused, and so is a time that's
+  finer than a microsecond. A time needs its offset or a Z, and is printed in UTC.
+- The columns are always in the same order. The header is optional, and it and blank lines are
+  skipped wherever they are. The last line needs no newline, so one that was cut short inside its
+  last number is taken as it stands.
+- A load stops at its first bad line, after storing and acknowledging all the scans before it.
+- Each batch is stored wholly or not at all, but a load of several batches may be stored in part.
+- A write that wasn't acknowledged may still have been stored. One that was stays stored, even if the
+  command then fails while it compacts.
+- Withdrawing a range that has no scans succeeds, and doesn't hide any that are loaded later.
+- Only `create` makes a store, and it refuses a folder that has a manifest, runs or a log. The
+  store's sizes are fixed then.
+- Every `compact` first flushes the log. A full one needs room for a second copy of the live scans.
+- Replaced files stay on the disk while any read is under way, until the next write or compaction.
+- A read that meets a damaged file stops there with exit code 3, and what it printed before is right.
+  A compaction that meets one fails too. There's no repair, so restore the folder from a copy.
