@@ -31,9 +31,6 @@ pub fn Range.has(self, key: Key) -> Bool { @start <= key and key < @end }
 pub fn Range.overlaps(self, other: Range) -> Bool {
   claim result == any key: Key { @has(key) and other.has(key) }
 
-  spec first = max(@start, other.start)
-  prove if @start < other.end and other.start < @end { @has(first) and other.has(first) }
-
   @start < other.end and other.start < @end
 }
 

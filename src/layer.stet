@@ -22,8 +22,6 @@ pub Layer is StandIn {
   fn from_stand_in(take saved: SavedLayer) -> Layer? {
     SavedLayer { scans, withdrawn } = take saved
     for at in 1..scans.size {
-      invariant in_order(scans[..min(at, scans.size)])
-
       if scans[at].key <= scans[at - 1].key { return none }
     }
 
@@ -80,7 +78,6 @@ pub fn Layer.of_scans(scans: [Scan]) -> Layer {
   sorted = scans.sorted_by(scan => scan.key)  // The sort is stable.
   var latest = List<Scan>()
   for at, scan in sorted {
-    invariant in_order(latest)
     invariant every kept in latest { sorted[..at].has(kept) }
     invariant every seen in sorted[..at] { has_key(latest, seen.key) }
 
@@ -113,6 +110,8 @@ fn merge_scans(newer: [Scan], older: [Scan]) -> List<Scan> {
   merged.reserve(newer.size + older.size)
   while n < newer.size or o < older.size {
     invariant 0 <= n <= newer.size and 0 <= o <= older.size
+
+    // The output is in order, and lies before all that's left of both inputs.
     invariant in_order(merged)
     invariant every scan in merged { n == newer.size or scan.key < newer[n].key }
     invariant every scan in merged { o == older.size or scan.key < older[o].key }

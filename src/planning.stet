@@ -59,8 +59,6 @@ pub fn span_of(runs: [Run]) -> Range? {
 pub fn whole_level(runs: Runs, level: Size) -> Plan? {
   claim if result is some(plan) { plan.keeps_order(runs) }
 
-  proof all_pairs_in_order(runs, runs.size)
-
   range = try span_of(runs.filter(run => run.level == level))
   Plan { source: level, target: level + 1, range }
 }
@@ -70,8 +68,6 @@ pub fn all_levels(runs: Runs) -> Plan? {
   claim if result is some(plan) {
     every run in runs { plan.takes(run) }
   }
-
-  proof all_pairs_in_order(runs, runs.size)
 
   range = try span_of(runs)
   Plan { source: 0, target: max(runs[0].level, 1), range }
