@@ -69,10 +69,20 @@ pub fn Layer.span(self) -> Range? {
   around_scans.hull(@withdrawn.span() else around_scans)
 }
 
+spec fn is_last_with_its_key(scans: [Scan], at: Int) -> Bool {
+  require 0 <= at < scans.size
+
+  every later in at + 1..scans.size { scans[later].key != scans[at].key }
+}
+
 // The scans may be in any order. Of those that share a key, the last one is kept.
 pub fn Layer.of_scans(scans: [Scan]) -> Layer {
   claim every scan in result.scans { scans.has(scan) }
   claim every scan in scans { has_key(result.scans, scan.key) }
+  claim every at in 0..scans.size {
+    if is_last_with_its_key(scans, at) { result.scans.has(scans[at]) }
+  }
+
   claim result.withdrawn.ranges.is_empty()
 
   sorted = scans.sorted_by(scan => scan.key)  // The sort is stable.
@@ -80,6 +90,9 @@ pub fn Layer.of_scans(scans: [Scan]) -> Layer {
   for at, scan in sorted {
     invariant every kept in latest { sorted[..at].has(kept) }
     invariant every seen in sorted[..at] { has_key(latest, seen.key) }
+    invariant every i in 0..at {
+      if i + 1 == at or sorted[i + 1].key != sorted[i].key { latest.has(sorted[i]) }
+    }
 
     if latest.last() is some(last) and last.key == scan.key {
       latest[latest.size - 1] = scan

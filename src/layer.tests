@@ -15,3 +15,10 @@ test "a correction shows through the withdrawal that it followed" {
   expect Layer.of_scans([corrected]).over(withdrawal).over(Layer.of_scans([faulty])).scans
     == [corrected]
 }
+
+// A sort that isn't stable may still keep the order of a short list.
+test "the last of a long batch's scans with one key wins" {
+  var model = Model.new()
+  batch = model.write(:load(List.filled_by(5_000, n => n * 7 % 12)))
+  expect batch.scans == model.read()
+}
