@@ -50,6 +50,18 @@ test "a command that's cut short happens wholly or not at all" {
   with_brimming_store(() => check_all_or_nothing(command, reads: ["read db"]))
 }
 
+// The brimming store's log already has a file. Here the write has to make one, and a manifest that
+// outlived that file's name would leave a store that can't be read.
+test "the first write to a log happens wholly or not at all" {
+  set_time_limit(120s)
+  scenarios.run(main.main, autostart: false, () => {
+    _ = output_of("create db")
+    _ = output_of("load db", row(1, 0, 5) + row(2, 0, 99))
+    _ = output_of("compact db")
+    check_all_or_nothing("withdraw db 2", reads: ["read db"])
+  })
+}
+
 test "whatever fails, all that was acknowledged is there afterward" {
   set_time_limit(300s)
   with_brimming_store(() => {

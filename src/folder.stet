@@ -71,7 +71,12 @@ pub fn read_manifest(dir: Path) -> Manifest {
   bytes.try_decode<Manifest>(saved[4..]) else fail FolderError.damaged("manifest")
 }
 
+// Replaces the manifest, atomically and durably.
 pub fn save_manifest(dir: Path, manifest: Manifest) {
+  claim if succeeds { io.save(durable: true) returned _ }
+  claim io.save.calls.size <= 1
+  claim never uses files except [io.save]
+
   body = bytes.encode(manifest)
   io.save("{dir}/manifest", concat([crc.crc32c(0, body).le_bytes(), body]))
 }
@@ -110,7 +115,35 @@ pub fn read_log(dir: Path, log: Extent) -> Layer {
 
 // Adds a layer to the log, durably, and returns the extent that includes it.
 pub fn append_to_log(dir: Path, log: Extent, layer: Layer) -> Extent {
-  claim if succeeds { io.File.sync returned _ }
+  // The record goes just after what's committed, and nothing cuts off either of them.
+  claim before io.File.write_at(_, at, data) { at == log.size and bytes.spells(data, layer) }
+  claim before io.File.resize(_, size) { size == log.size and io.File.write_at never called }
+  claim never uses files except [
+    files.read,
+    io.open_to_write,
+    io.File.resize,
+    io.File.write_at,
+    io.File.sync,
+  ]
+
+  // The file is synced after the record is written, and a new log's name is synced too.
+  claim if succeeds { io.File.write_at returned _ }
+  claim if succeeds {
+    after io.File.write_at(written, _, _) returned _ {
+      any io.File.sync(synced) returned _ { synced.name == written.name }
+    }
+  }
+
+  claim before io.open_to_write(_, _, durable) { durable or log.size > 0 }
+
+  // The extent ends where the record does.
+  claim if succeeds {
+    any io.File.write_at(_, _, data) returned _ {
+      result.number == log.number
+        and result.size == log.size + data.size
+        and result.checksum == crc.crc32c(log.checksum, data)
+    }
+  }
 
   _ = read_log_bytes(dir, log)  // Nothing that's added to a damaged log could be read back.
   record = bytes.encode(layer)
@@ -134,6 +167,17 @@ pub fn write_run(dir: Path, number: Size, level: Size, layer: Layer) -> Run {
       if layer.hides(key) { result.range.has(key) }
     }
   }
+
+  claim if succeeds {
+    any io.save(_, saved, durable) returned _ {
+      durable
+        and bytes.spells(saved, layer)
+        and result.file == Extent { number, size: saved.size, checksum: crc.crc32c(0, saved) }
+    }
+  }
+
+  claim io.save.calls.size <= 1
+  claim never uses files except [io.save]
 
   contents = bytes.encode(layer)
   file = Extent { number, size: contents.size, checksum: crc.crc32c(0, contents) }
