@@ -48,7 +48,39 @@ pub spec fn Layer.withdraws(self, key: Key) -> Bool { covers(@withdrawn.ranges, 
 // True if an older layer's scan with this key can't be seen, since it's replaced or withdrawn here.
 pub spec fn Layer.hides(self, key: Key) -> Bool { has_key(@scans, key) or @withdraws(key) }
 
+// What a layer says of one key. If it says nothing, the older layers decide.
+pub spec type Entry = nothing | withdrawn | holds(Scan)
+
+pub spec fn Layer.entry(self, key: Key) -> Entry {
+  opaque
+
+  claim (result is :nothing) == not @hides(key)
+  claim if result is :holds(scan) { scan.key == key and @scans.has(scan) }
+  claim every scan in @scans {
+    if scan.key == key { result == :holds(scan) }
+  }
+
+  if @scans.find_where(scan => scan.key == key) is some(at) { return :holds(@scans[at]) }
+  if @withdraws(key) { :withdrawn } else { :nothing }
+}
+
+pub spec fn Entry.over(self, older: Entry) -> Entry {
+  if self is :nothing { older } else { self }
+}
+
+// What a read gives for the key, if there's no older layer.
+pub spec fn Entry.shown(self) -> Scan? {
+  if self is :holds(scan) { scan } else { none }
+}
+
+// The entry of the newest layer that has one. The layers are listed oldest first.
+pub spec fn newest_entry(layers: [Layer], key: Key) -> Entry {
+  newest = layers.last() else return :nothing
+  newest.entry(key).over(newest_entry(layers[..layers.size - 1], key))
+}
+
 pub fn Layer.empty() -> Layer {
+  claim every key: Key { result.entry(key) is :nothing }
   claim result.scans.is_empty() and result.withdrawn.ranges.is_empty()
 
   Layer { scans: [], withdrawn: RangeSet.empty() }
@@ -158,6 +190,8 @@ pub fn Layer.over(self, older: Layer) -> Layer {
     result.withdraws(key) == (@withdraws(key) or older.withdraws(key))
   }
 
+  claim every key: Key { result.entry(key) == @entry(key).over(older.entry(key)) }
+
   surviving = older.scans.filter(scan => not @withdrawn.has(scan.key))
   Layer { scans: merge_scans(@scans, surviving), withdrawn: @withdrawn.union(older.withdrawn) }
 }
@@ -172,9 +206,18 @@ pub fn Layer.within(self, window: Range) -> Layer {
     result.withdraws(key) == (@withdraws(key) and window.has(key))
   }
 
+  claim every key: Key {
+    result.entry(key) == if window.has(key) { @entry(key) } else { :nothing }
+  }
+
   from = @scans.partition_point(scan => scan.key < window.start)
   to = @scans.partition_point(scan => scan.key < window.end)
   Layer { scans: copy @scans[from..to], withdrawn: @withdrawn.within(window) }
+}
+
+// A merge may change an entry in just one way: it may discard a withdrawal with nothing below it.
+pub spec fn Entry.may_replace(self, was: Entry, has_below: Bool) -> Bool {
+  self == was or (self is :nothing and was is :withdrawn and not has_below)
 }
 
 // Discards the withdrawals that have nothing left to hide. `below` has to include the key of every
@@ -191,6 +234,10 @@ pub fn Layer.without_spent_withdrawals(self, below: [Range]) -> Layer {
 
   claim if below.is_empty() {
     every key: Key { not result.withdraws(key) }
+  }
+
+  claim every key: Key {
+    result.entry(key).may_replace(@entry(key), covers(below, key))
   }
 
   needed = @withdrawn.ranges.filter(range => below.any(older => older.overlaps(range)))
@@ -231,9 +278,18 @@ pub fn flatten(layers: [Layer]) -> Layer {
     result.hides(key) == any layer in layers { layer.hides(key) }
   }
 
+  claim every key: Key { result.entry(key) == newest_entry(layers, key) }
+
   if layers.is_empty() { return Layer.empty() }
   if layers.size == 1 { return layers[0] }
   middle = layers.size / 2
+  prove every key: Key {
+    newest_entry(layers, key)
+      == newest_entry(layers[middle..], key).over(newest_entry(layers[..middle], key))
+  } by {
+    newest_entry_splits(layers, middle, key)
+  }
+
   flatten(layers[middle..]).over(flatten(layers[..middle]))
 }
 
@@ -242,4 +298,12 @@ spec fn is_visible(layers: [Layer], scan: Scan) -> Bool {
     layers[at].scans.has(scan)
       and every later in at + 1..layers.size { not layers[later].hides(scan.key) }
   }
+}
+
+proof fn newest_entry_splits(layers: [Layer], at: Int, key: Key) {
+  require 0 <= at <= layers.size
+  claim newest_entry(layers, key)
+    == newest_entry(layers[at..], key).over(newest_entry(layers[..at], key))
+
+  if at < layers.size { newest_entry_splits(layers[..layers.size - 1], at, key) }
 }
