@@ -3,7 +3,7 @@ import ./folder
 import ./keys { Range }
 import ./layer { Layer }
 import ./manifest { Manifest, Run }
-import ./merging
+import ./merging { Merge }
 import ./planning { Plan }
 
 // Cuts the merged data into runs. `pending` is what doesn't fill one yet.
@@ -36,10 +36,11 @@ fn write_outputs(dir: Path, edit manifest: Manifest, plan: Plan) -> List<Run> {
   if inputs is [only] and only.withdrawal_count == 0 { return [Run { ..only, level: plan.target }] }
 
   below = plan.ranges_below(manifest.runs)
-  var output = Output { level: plan.target }
-  merging.each_window(dir, inputs, span, (_, merged) => {
+  var output = Output { level: plan.target }, merge = Merge.new(inputs, span)
+  while not merge.is_done() {
+    (_, merged) = merge.next(dir)
     output.add(dir, edit manifest, merged.without_spent_withdrawals(below))
-  })
+  }
 
   output.write(dir, edit manifest, output.pending)
   output.runs

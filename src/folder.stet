@@ -102,6 +102,10 @@ fn read_log_bytes(dir: Path, log: Extent) -> List<u8> {
 
 // The log is a layer for each write, oldest first. This returns them merged.
 pub fn read_log(dir: Path, log: Extent) -> Layer {
+  claim if succeeds and log.size == 0 {
+    every key: Key { result.entry(key) is :nothing }
+  }
+
   contents = read_log_bytes(dir, log)
   var layers = List<Layer>(), at = 0
   while at < contents.size {
@@ -155,8 +159,13 @@ pub fn append_to_log(dir: Path, log: Extent, layer: Layer) -> Extent {
 }
 
 pub fn read_run(dir: Path, run: Run) -> Layer {
+  claim if succeeds { result.lies_in(run.range) }
+
   name = run_name(run.file)
-  bytes.try_decode<Layer>(read_extent(dir, name, run.file)) else fail FolderError.damaged(name)
+  layer =
+    bytes.try_decode<Layer>(read_extent(dir, name, run.file)) else fail FolderError.damaged(name)
+  if layer.span() != run.range { fail FolderError.damaged(name) }
+  layer
 }
 
 // Saves a layer as a run, durably. It isn't part of the store until a saved manifest lists it.

@@ -64,6 +64,10 @@ pub spec fn Layer.entry(self, key: Key) -> Entry {
   if @withdraws(key) { :withdrawn } else { :nothing }
 }
 
+pub spec fn Layer.lies_in(self, range: Range) -> Bool {
+  every key: Key { range.has(key) or @entry(key) is :nothing }
+}
+
 pub spec fn Entry.over(self, older: Entry) -> Entry {
   if self is :nothing { older } else { self }
 }

@@ -1,8 +1,9 @@
 // Merges runs a window of keys at a time, for reads and compactions alike. A window ends wherever a
 // run does, so below level 0 only one run of each level is in memory at once.
+import ./contents { Contents }
 import ./folder
 import ./keys { Key, Range }
-import ./layer { Layer, flatten }
+import ./layer { Layer, flatten, newest_entry }
 import ./manifest { Run }
 
 // Returns the first window of `rest`.
@@ -17,21 +18,61 @@ fn first_window(runs: [Run], rest: Range) -> Range {
   Range { start: rest.start, end }
 }
 
-// Splits `range` into windows, and passes each in turn to `receive`, with the layer that the runs
-// make there. The runs are listed oldest first.
-pub fn each_window<E>(dir: Path, runs: [Run], range: Range, receive: fn(Range, Layer) fails E) {
-  var loaded = Map<Size, Layer>(), start = range.start
-  while start < range.end {
-    window = first_window(runs, Range { start, end: range.end })
-    var parts = List<Layer>()
-    for run in runs {
-      if not run.range.overlaps(window) { continue }
-      layer = loaded.get_or_insert_by(run.file.number, () => folder.read_run(dir, run))
-      parts.push(layer.within(window))
-      if run.range.end <= window.end { _ = loaded.swap_remove(run.file.number) }
+// A merge in progress. The runs are listed oldest first, and the keys from `start` to `end` are
+// left.
+pub type Merge {
+  pub readonly runs: [Run],
+  pub readonly start: Key,
+  pub readonly end: Key,
+  loaded: Map<Size, Layer>,  // By position in `runs`.
+}
+  claim @start <= @end
+  claim every at, layer in @loaded { at < @runs.size and layer.lies_in(@runs[at].range) }
+
+pub fn Merge.new(runs: [Run], range: Range) -> Merge {
+  Merge { runs, start: range.start, end: range.end, loaded: Map() }
+}
+
+pub fn Merge.is_done(self) -> Bool { @start == @end }
+
+// The layers that are in memory are those of their runs.
+pub spec fn Merge.is_from(self, contents: Contents) -> Bool {
+  every at, layer in @loaded { contents.layers.get(@runs[at].file) == layer }
+}
+
+// Returns the next window, and the layer that the runs make there.
+pub fn Merge.next(edit self, dir: Path) -> (Range, Layer) {
+  require not @is_done()
+  claim @runs == old @runs and @end == old @end
+  claim if succeeds { result.0.start == old @start and result.0.end == @start }
+  claim every contents: Contents {
+    if succeeds and contents.matches_files() and (old self).is_from(contents) {
+      @is_from(contents) and every key: Key {
+        result.1.entry(key)
+          == if result.0.has(key) { contents.of_runs(@runs, key) } else { :nothing }
+      }
+    }
+  }
+
+  window = first_window(@runs, Range { start: @start, end: @end })
+  var parts = List<Layer>()
+  for at, run in @runs {
+    invariant every i, layer in @loaded { i < @runs.size and layer.lies_in(@runs[i].range) }
+    invariant every contents: Contents {
+      if contents.matches_files() and (old self).is_from(contents) {
+        @is_from(contents) and every key: Key {
+          newest_entry(parts, key)
+            == if window.has(key) { contents.of_runs(@runs[..at], key) } else { :nothing }
+        }
+      }
     }
 
-    receive(window, flatten(parts))
-    start = window.end
+    if not run.range.overlaps(window) { continue }
+    layer = @loaded.get_or_insert_by(at, () => folder.read_run(dir, run))
+    parts.push(layer.within(window))
+    if run.range.end <= window.end { _ = @loaded.swap_remove(at) }
   }
+
+  @start = window.end
+  (window, flatten(parts))
 }

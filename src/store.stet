@@ -1,11 +1,12 @@
 // The storage engine. A store is a folder, and each call here starts from that folder's manifest.
 // So there's no separate recovery, and any number of processes can use a store together.
 import ./compaction
+import ./contents { Contents }
 import ./folder
-import ./keys { Range }
-import ./layer { Layer, Scan }
+import ./keys { Key, Range }
+import ./layer { Layer, Scan, in_order }
 import ./manifest { Extent, Manifest, Sizes }
-import ./merging
+import ./merging { Merge }
 import ./planning
 
 pub fn create(dir: Path, sizes: Sizes = Sizes {}) { folder.create(dir, Manifest { sizes }) }
@@ -27,15 +28,48 @@ pub fn write(dir: Path, change: Layer) {
   folder.save_manifest(dir, manifest)
 }
 
+// A claim can't name a callback's calls, so they all go through here.
+fn deliver<E>(_window: Range, scans: [Scan], receive: fn([Scan]) fails E) { receive(scans) }
+
+// True if the windows that were delivered so far end at this key.
+spec fn is_delivered_up_to(key: Key, range: Range) -> Bool {
+  (deliver never called and key == range.start)
+    or (last deliver(window, _, _) returned _ and key == window.end)
+}
+
 // Passes the range's scans to `receive`, in order, some at a time. They're as the store had them at
 // one moment, whatever is written meanwhile.
 pub fn read<E>(dir: Path, range: Range, receive: fn([Scan]) fails E) {
+  // The windows follow each other, from one end of the range to the other.
+  claim before deliver(window, _, _) {
+    is_delivered_up_to(window.start, range) and window.end <= range.end
+  }
+
+  claim if succeeds { is_delivered_up_to(range.end, range) }
+
+  // Each comes with all the scans that one manifest has there, and no others, once and in order.
+  claim folder.read_manifest.calls.size <= 1
+  claim before deliver(_, scans, _) { in_order(scans) }
+  claim before deliver(window, scans, _) {
+    last folder.read_manifest returned manifest and every contents: Contents {
+      if contents.matches_files() { contents.shows(manifest, window, scans) }
+    }
+  }
+
   _lock = folder.lock_for_reading(dir)
   manifest = folder.read_manifest(dir)
   logged = folder.read_log(dir, manifest.log)
-  merging.each_window(dir, manifest.runs, range, (window, merged) => {
-    receive(logged.within(window).over(merged).scans)
-  })
+  var merge = Merge.new(manifest.runs, range)
+  while not merge.is_done() {
+    invariant merge.runs == manifest.runs and merge.end == range.end
+    invariant is_delivered_up_to(merge.start, range)
+    invariant every contents: Contents {
+      if contents.matches_files() { merge.is_from(contents) }
+    }
+
+    (window, merged) = merge.next(dir)
+    deliver(window, logged.within(window).over(merged).scans, receive)
+  }
 }
 
 // Writes the log out as a run at level 0, and starts an empty log.

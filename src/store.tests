@@ -124,6 +124,17 @@ test "a log that has lost its last withdrawal is refused" {
   expect write("db", model.write(:load([3]))) fails folder.FolderError.damaged("000001.wal")
 }
 
+test "a run that reaches outside its listed range is refused" {
+  create("db")
+  var model = Model.new()
+  write("db", model.write(:load([1, 2])))
+  compact("db")
+  var manifest = folder.read_manifest("db")
+  manifest.runs = [Run { ..manifest.runs[0], range: Stretch { a: 1, b: 1 }.range() }]
+  folder.save_manifest("db", manifest)
+  expect scans_in(everything) fails folder.FolderError.damaged("000002.run")
+}
+
 test "a store isn't created over another, even one that has lost its manifest" {
   create("db")
   expect create("db") fails folder.FolderError.already_a_store

@@ -1,0 +1,51 @@
+// What a store means, for proofs: the scan that a read should give for each key.
+//
+// A proof can't see the disk. So a claim is made for every `Contents`, under the condition that it
+// `matches_files`. That's all it takes on trust: a file reads back as the layer that was put there.
+import ./folder
+import ./keys { Key, Range }
+import ./layer { Entry, Layer, Scan }
+import ./manifest { Extent, Manifest, Run }
+
+// The layer that each run and each log holds. A log has a new extent after every write.
+pub spec data Contents { layers: SpecMap<Extent, Layer> }
+
+// True if all the reads and writes so far agree with these contents.
+pub spec fn Contents.matches_files(self) -> Bool {
+  (every folder.read_run(_, run) returned layer { @layers.get(run.file) == layer })
+    and (every folder.write_run(_, _, _, layer) returned run { @layers.get(run.file) == layer })
+    and (every folder.read_log(_, log) returned layer { @layers.get(log) == layer })
+}
+
+pub spec fn Contents.of_file(self, file: Extent, key: Key) -> Entry {
+  if @layers.get(file) is some(layer) { layer.entry(key) } else { :nothing }
+}
+
+pub spec fn Contents.of_run(self, run: Run, key: Key) -> Entry {
+  if run.range.has(key) { @of_file(run.file, key) } else { :nothing }
+}
+
+// The entry of the newest run that has one. The runs are listed oldest first.
+pub spec fn Contents.of_runs(self, runs: [Run], key: Key) -> Entry {
+  claim (result is :nothing) == every run in runs { @of_run(run, key) is :nothing }
+  claim result is :nothing or any run in runs { @of_run(run, key) == result }
+
+  newest = runs.last() else return :nothing
+  @of_run(newest, key).over(@of_runs(runs[..runs.size - 1], key))
+}
+
+pub spec fn Contents.of_log(self, log: Extent, key: Key) -> Entry {
+  if log.size == 0 { :nothing } else { @of_file(log, key) }
+}
+
+// The scan that the store has for a key. The log is newer than every run.
+pub spec fn Contents.scan_at(self, manifest: Manifest, key: Key) -> Scan? {
+  @of_log(manifest.log, key).over(@of_runs(manifest.runs, key)).shown()
+}
+
+// True if these are all the scans that the store has in the window, and no others.
+pub spec fn Contents.shows(self, manifest: Manifest, window: Range, scans: [Scan]) -> Bool {
+  every scan: Scan {
+    scans.has(scan) == (window.has(scan.key) and @scan_at(manifest, scan.key) == scan)
+  }
+}
