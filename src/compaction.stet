@@ -8,6 +8,7 @@ import ./planning { Plan }
 
 // Cuts the merged data into runs. `pending` is what doesn't fill one yet.
 type Output { level: Size, pending: Layer = Layer.empty(), runs: List<Run> = [] }
+  claim every run in @runs { run.level == @level }
 
 fn Output.write(edit self, dir: Path, edit manifest: Manifest, layer: Layer) {
   if layer.entry_count() == 0 { return }
@@ -29,6 +30,10 @@ fn Output.add(edit self, dir: Path, edit manifest: Manifest, layer: Layer) {
 
 // Writes the runs that replace the plan's inputs, and returns them.
 fn write_outputs(dir: Path, edit manifest: Manifest, plan: Plan) -> List<Run> {
+  claim if succeeds {
+    every run in result { run.level == plan.target }
+  }
+
   inputs = manifest.runs.filter(run => plan.takes(run))
   span = planning.span_of(inputs) else panic("a plan takes at least one run")
 

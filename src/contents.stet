@@ -49,3 +49,9 @@ pub spec fn Contents.shows(self, manifest: Manifest, window: Range, scans: [Scan
     scans.has(scan) == (window.has(scan.key) and @scan_at(manifest, scan.key) == scan)
   }
 }
+
+pub proof fn Contents.joins(self, older: [Run], newer: [Run], key: Key) {
+  claim @of_runs(older + newer, key) == @of_runs(newer, key).over(@of_runs(older, key))
+
+  if not newer.is_empty() { @joins(older, newer[..newer.size - 1], key) }
+}

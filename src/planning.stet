@@ -1,5 +1,9 @@
 // Chooses what to merge next, and works out the list of runs that follows from it.
+part proofs/planning
+
+import ./contents { Contents }
 import ./keys { Key, Range }
+import ./layer { Entry }
 import ./manifest { Run, Runs, Sizes }
 import ./range_set { covers }
 
@@ -27,20 +31,6 @@ pub spec fn Plan.keeps_order(self, runs: [Run]) -> Bool {
       }
     }
   }
-}
-
-// What `Runs` says of neighbors holds for every pair.
-proof fn all_pairs_in_order(runs: Runs, count: Size) {
-  require count <= runs.size
-  claim every j in 0..count {
-    every i in 0..j {
-      runs[i].level > runs[j].level
-        or (runs[i].level == runs[j].level
-          and (runs[i].level == 0 or runs[i].range.end <= runs[j].range.start))
-    }
-  }
-
-  if count > 0 { all_pairs_in_order(runs, count - 1) }
 }
 
 // Returns a range around all the runs, or none if there aren't any.
@@ -98,6 +88,10 @@ pub fn next_due(runs: Runs, sizes: Sizes) -> Plan? {
   none
 }
 
+pub spec fn Plan.has_below(self, runs: [Run], key: Key) -> Bool {
+  any run in runs { run.level > @target and run.range.has(key) }
+}
+
 // Returns where older scans may survive this compaction: the ranges of all the deeper runs.
 pub fn Plan.ranges_below(self, runs: Runs) -> List<Range> {
   // This has every key that a merged run shares with an older run that's left out, at any level.
@@ -113,14 +107,47 @@ pub fn Plan.ranges_below(self, runs: Runs) -> List<Range> {
     }
   }
 
+  claim every key: Key { covers(result, key) == @has_below(runs, key) }
+
   runs.filter(run => run.level > @target).map(run => run.range)
+}
+
+// For this key, the outputs say what the plan's inputs do, apart from a withdrawal that's spent.
+pub spec fn Plan.is_met_by(
+  self,
+  outputs: [Run],
+  runs: [Run],
+  contents: Contents,
+  key: Key,
+) -> Bool {
+  merged = contents.of_runs(runs.filter(run => @takes(run)), key)
+  contents.of_runs(outputs, key).may_replace(merged, @has_below(runs, key))
 }
 
 // Returns the list of runs once `outputs` have replaced those that the plan takes.
 pub fn Plan.apply(self, runs: Runs, outputs: [Run]) -> Runs {
-  kept = runs.filter(run => not @takes(run))
-  at_target = kept.filter(run => run.level == @target) + outputs
-  kept.filter(run => run.level > @target)
-    + at_target.sorted_by(run => run.range.start)
-    + kept.filter(run => run.level < @target)
+  proved require @keeps_order(runs)
+  proved require every run in outputs { run.level == @target }
+  claim every run in result { outputs.has(run) or runs.has(run) }
+  claim every contents: Contents {
+    every key: Key {
+      if @is_met_by(outputs, runs, contents, key) {
+        contents.of_runs(result, key).shown() == contents.of_runs(runs, key).shown()
+      }
+    }
+  }
+
+  below = runs.filter(run => not @takes(run) and run.level > @target)
+  beside = runs.filter(run => not @takes(run) and run.level == @target)
+  above = runs.filter(run => not @takes(run) and run.level < @target)
+  prove below == @runs_at(:below, runs)
+  prove beside == @runs_at(:beside, runs)
+  prove above == @runs_at(:above, runs)
+
+  at_target = (beside + outputs).sorted_by(run => run.range.start)
+  spec sorted = at_target
+  applied: Runs = below + at_target + above
+  proof outputs_stand_in_for_inputs(self, runs, outputs, sorted, applied)
+
+  applied
 }
