@@ -1,26 +1,60 @@
 // Carries out a compaction's plan: merges its runs, and writes the result as new ones.
+import ./contents { Contents }
 import ./folder
-import ./keys { Range }
-import ./layer { Layer }
+import ./keys { Key, Range }
+import ./layer { Entry, Layer }
 import ./manifest { Manifest, Run }
 import ./merging { Merge }
 import ./planning { Plan }
+import ./range_set { covers }
 
 // Cuts the merged data into runs. `pending` is what doesn't fill one yet.
 type Output { level: Size, pending: Layer = Layer.empty(), runs: List<Run> = [] }
   claim every run in @runs { run.level == @level }
 
+// What all that was added says of a key.
+spec fn Output.entry(self, contents: Contents, key: Key) -> Entry {
+  @pending.entry(key).over(contents.of_runs(@runs, key))
+}
+
 fn Output.write(edit self, dir: Path, edit manifest: Manifest, layer: Layer) {
+  claim every contents: Contents {
+    if succeeds and contents.matches_files() {
+      every key: Key {
+        contents.of_runs(@runs, key) == layer.entry(key).over(contents.of_runs(old @runs, key))
+      }
+    }
+  }
+
   if layer.entry_count() == 0 { return }
   @runs.push(folder.write_run(dir, manifest.take_number(), @level, layer))
 }
 
 // The layer's keys have to come after all that were added before.
 fn Output.add(edit self, dir: Path, edit manifest: Manifest, layer: Layer) {
+  claim every contents: Contents {
+    if succeeds and contents.matches_files() {
+      every key: Key {
+        @entry(contents, key) == layer.entry(key).over((old self).entry(contents, key))
+      }
+    }
+  }
+
   joined = layer.over(@pending)
   span = joined.span() else return
   var start = span.start
   for end in joined.cut_points(manifest.sizes.run_size) {
+    invariant span.start <= start
+    invariant every contents: Contents {
+      if contents.matches_files() {
+        every key: Key {
+          earlier = contents.of_runs(old @runs, key)
+          contents.of_runs(@runs, key)
+            == if key < start { joined.entry(key).over(earlier) } else { earlier }
+        }
+      }
+    }
+
     @write(dir, edit manifest, joined.within(Range { start, end }))
     start = end
   }
@@ -34,6 +68,12 @@ fn write_outputs(dir: Path, edit manifest: Manifest, plan: Plan) -> List<Run> {
     every run in result { run.level == plan.target }
   }
 
+  claim every contents: Contents {
+    if succeeds and contents.matches_files() {
+      every key: Key { plan.is_met_by(result, old manifest.runs, contents, key) }
+    }
+  }
+
   inputs = manifest.runs.filter(run => plan.takes(run))
   span = planning.span_of(inputs) else panic("a plan takes at least one run")
 
@@ -43,6 +83,16 @@ fn write_outputs(dir: Path, edit manifest: Manifest, plan: Plan) -> List<Run> {
   below = plan.ranges_below(manifest.runs)
   var output = Output { level: plan.target }, merge = Merge.new(inputs, span)
   while not merge.is_done() {
+    invariant merge.runs == inputs and merge.end == span.end and span.start <= merge.start
+    invariant every contents: Contents {
+      if contents.matches_files() {
+        merge.is_from(contents) and every key: Key {
+          done = if key < merge.start { contents.of_runs(inputs, key) } else { Entry.nothing }
+          output.entry(contents, key).may_replace(done, covers(below, key))
+        }
+      }
+    }
+
     (_, merged) = merge.next(dir)
     output.add(dir, edit manifest, merged.without_spent_withdrawals(below))
   }
@@ -54,6 +104,11 @@ fn write_outputs(dir: Path, edit manifest: Manifest, plan: Plan) -> List<Run> {
 // The store changes only at the end, when the manifest is saved.
 pub fn carry_out(dir: Path, edit manifest: Manifest, plan: Plan) {
   proved require plan.keeps_order(manifest.runs)
+  claim before folder.save_manifest(_, saved) {
+    every contents: Contents {
+      if contents.matches_files() { contents.reads_alike(saved, old manifest) }
+    }
+  }
 
   outputs = write_outputs(dir, edit manifest, plan)
   manifest.runs = plan.apply(manifest.runs, outputs)

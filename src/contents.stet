@@ -43,6 +43,10 @@ pub spec fn Contents.scan_at(self, manifest: Manifest, key: Key) -> Scan? {
   @of_log(manifest.log, key).over(@of_runs(manifest.runs, key)).shown()
 }
 
+pub spec fn Contents.reads_alike(self, a: Manifest, b: Manifest) -> Bool {
+  every key: Key { @scan_at(a, key) == @scan_at(b, key) }
+}
+
 // True if these are all the scans that the store has in the window, and no others.
 pub spec fn Contents.shows(self, manifest: Manifest, window: Range, scans: [Scan]) -> Bool {
   every scan: Scan {
