@@ -1,5 +1,5 @@
 // Carries out a compaction's plan: merges its runs, and writes the result as new ones.
-import ./contents { Contents }
+import ./contents { Contents, reads_alike }
 import ./folder
 import ./keys { Key, Range }
 import ./layer { Entry, Layer }
@@ -104,11 +104,8 @@ fn write_outputs(dir: Path, edit manifest: Manifest, plan: Plan) -> List<Run> {
 // The store changes only at the end, when the manifest is saved.
 pub fn carry_out(dir: Path, edit manifest: Manifest, plan: Plan) {
   proved require plan.keeps_order(manifest.runs)
-  claim before folder.save_manifest(_, saved) {
-    every contents: Contents {
-      if contents.matches_files() { contents.reads_alike(saved, old manifest) }
-    }
-  }
+  claim before folder.save_manifest(_, saved) { reads_alike(saved, old manifest) }
+  claim if succeeds { reads_alike(manifest, old manifest) }
 
   outputs = write_outputs(dir, edit manifest, plan)
   manifest.runs = plan.apply(manifest.runs, outputs)

@@ -15,6 +15,11 @@ pub spec fn Contents.matches_files(self) -> Bool {
   (every folder.read_run(_, run) returned layer { @layers.get(run.file) == layer })
     and (every folder.write_run(_, _, _, layer) returned run { @layers.get(run.file) == layer })
     and (every folder.read_log(_, log) returned layer { @layers.get(log) == layer })
+    and every folder.append_to_log(_, log, layer) returned grown {
+      every key: Key {
+        @of_log(grown, key) == layer.entry(key).over(@of_log(log, key))
+      }
+    }
 }
 
 pub spec fn Contents.of_file(self, file: Extent, key: Key) -> Entry {
@@ -43,8 +48,26 @@ pub spec fn Contents.scan_at(self, manifest: Manifest, key: Key) -> Scan? {
   @of_log(manifest.log, key).over(@of_runs(manifest.runs, key)).shown()
 }
 
-pub spec fn Contents.reads_alike(self, a: Manifest, b: Manifest) -> Bool {
-  every key: Key { @scan_at(a, key) == @scan_at(b, key) }
+// True if every key has the same scan under both manifests, or none under both.
+pub spec fn reads_alike(now: Manifest, was: Manifest) -> Bool {
+  every contents: Contents {
+    if contents.matches_files() {
+      every key: Key { contents.scan_at(now, key) == contents.scan_at(was, key) }
+    }
+  }
+}
+
+// True if the change's scans can be read, what else it withdrew is gone, and the rest is as it was.
+pub spec fn Contents.has_change(self, now: Manifest, was: Manifest, change: Layer) -> Bool {
+  (every scan in change.scans { @scan_at(now, scan.key) == scan }) and every key: Key {
+    if not change.scans.any(scan => scan.key == key) {
+      if change.withdraws(key) {
+        @scan_at(now, key) is none
+      } else {
+        @scan_at(now, key) == @scan_at(was, key)
+      }
+    }
+  }
 }
 
 // True if these are all the scans that the store has in the window, and no others.

@@ -8,6 +8,25 @@ import ./manifest { Sizes }
 import ./notation { Mistake, ScanParser }
 import ./store
 
+// The claims on these four cover every manifest that's saved.
+claim never uses folder.save_manifest except [
+  folder.create,
+  store.write,
+  store.maintain,
+  store.compact,
+]
+
+// The claims on these cover every change to a file.
+claim never uses files except [
+  files.read,
+  io.lock,
+  folder.create,
+  folder.save_manifest,
+  folder.append_to_log,
+  folder.write_run,
+  folder.remove_unused_files,
+]
+
 // Keeps a paper mill's moisture and thickness scans, in order of reel and time.
 // FROM and TO are each REEL or REEL@TIME, and both are included. FROM alone is one reel or one
 // scan.
