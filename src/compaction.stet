@@ -1,6 +1,6 @@
 // Carries out a compaction's plan: merges its runs, and writes the result as new ones.
-import ./contents { Contents, reads_alike }
-import ./folder
+import ./contents { Contents, only_rearranges }
+import ./folder { is_durable }
 import ./keys { Key, Range }
 import ./layer { Entry, Layer }
 import ./manifest { Manifest, Run }
@@ -18,6 +18,7 @@ spec fn Output.entry(self, contents: Contents, key: Key) -> Entry {
 }
 
 fn Output.write(edit self, dir: Path, edit manifest: Manifest, layer: Layer) {
+  claim every run in @runs { is_durable(run, old @runs) }
   claim every contents: Contents {
     if succeeds and contents.matches_files() {
       every key: Key {
@@ -32,6 +33,7 @@ fn Output.write(edit self, dir: Path, edit manifest: Manifest, layer: Layer) {
 
 // The layer's keys have to come after all that were added before.
 fn Output.add(edit self, dir: Path, edit manifest: Manifest, layer: Layer) {
+  claim every run in @runs { is_durable(run, old @runs) }
   claim every contents: Contents {
     if succeeds and contents.matches_files() {
       every key: Key {
@@ -45,6 +47,7 @@ fn Output.add(edit self, dir: Path, edit manifest: Manifest, layer: Layer) {
   var start = span.start
   for end in joined.cut_points(manifest.sizes.run_size) {
     invariant span.start <= start
+    invariant every run in @runs { is_durable(run, old @runs) }
     invariant every contents: Contents {
       if contents.matches_files() {
         every key: Key {
@@ -65,7 +68,9 @@ fn Output.add(edit self, dir: Path, edit manifest: Manifest, layer: Layer) {
 // Writes the runs that replace the plan's inputs, and returns them.
 fn write_outputs(dir: Path, edit manifest: Manifest, plan: Plan) -> List<Run> {
   claim if succeeds {
-    every run in result { run.level == plan.target }
+    every run in result {
+      run.level == plan.target and is_durable(run, old manifest.runs)
+    }
   }
 
   claim every contents: Contents {
@@ -84,6 +89,7 @@ fn write_outputs(dir: Path, edit manifest: Manifest, plan: Plan) -> List<Run> {
   var output = Output { level: plan.target }, merge = Merge.new(inputs, span)
   while not merge.is_done() {
     invariant merge.runs == inputs and merge.end == span.end and span.start <= merge.start
+    invariant every run in output.runs { is_durable(run, old manifest.runs) }
     invariant every contents: Contents {
       if contents.matches_files() {
         merge.is_from(contents) and every key: Key {
@@ -104,8 +110,8 @@ fn write_outputs(dir: Path, edit manifest: Manifest, plan: Plan) -> List<Run> {
 // The store changes only at the end, when the manifest is saved.
 pub fn carry_out(dir: Path, edit manifest: Manifest, plan: Plan) {
   proved require plan.keeps_order(manifest.runs)
-  claim before folder.save_manifest(_, saved) { reads_alike(saved, old manifest) }
-  claim if succeeds { reads_alike(manifest, old manifest) }
+  claim before folder.save_manifest(_, saved) { only_rearranges(saved, old manifest) }
+  claim if succeeds { only_rearranges(manifest, old manifest) }
 
   outputs = write_outputs(dir, edit manifest, plan)
   manifest.runs = plan.apply(manifest.runs, outputs)

@@ -48,9 +48,10 @@ pub spec fn Contents.scan_at(self, manifest: Manifest, key: Key) -> Scan? {
   @of_log(manifest.log, key).over(@of_runs(manifest.runs, key)).shown()
 }
 
-// True if every key has the same scan under both manifests, or none under both.
-pub spec fn reads_alike(now: Manifest, was: Manifest) -> Bool {
-  every contents: Contents {
+// The rule for a flush or a compaction: every key has the scan that it had, or still has none, and
+// every run that's listed is safely on the disk.
+pub spec fn only_rearranges(now: Manifest, was: Manifest) -> Bool {
+  (every run in now.runs { folder.is_durable(run, was.runs) }) and every contents: Contents {
     if contents.matches_files() {
       every key: Key { contents.scan_at(now, key) == contents.scan_at(was, key) }
     }

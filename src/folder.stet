@@ -200,6 +200,12 @@ pub fn write_run(dir: Path, number: Size, level: Size, layer: Layer) -> Run {
   }
 }
 
+// True if the run's file was among `had`, or `write_run` has since made it durable.
+pub spec fn is_durable(run: Run, had: [Run]) -> Bool {
+  (any earlier in had { earlier.file == run.file })
+    or any write_run returned written { written.file == run.file }
+}
+
 fn has_readers(dir: Path) -> Bool {
   _lock = io.lock("{dir}/", 0s) catch io.Error { reason: :busy, .. } { return true }
   false

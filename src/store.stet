@@ -1,7 +1,7 @@
 // The storage engine. A store is a folder, and each call here starts from that folder's manifest.
 // So there's no separate recovery, and any number of processes can use a store together.
 import ./compaction
-import ./contents { Contents, reads_alike }
+import ./contents { Contents, only_rearranges }
 import ./folder
 import ./keys { Key, Range }
 import ./layer { Layer, Scan, in_order }
@@ -20,7 +20,7 @@ pub fn write(dir: Path, change: Layer) {
 
   claim if succeeds { folder.save_manifest returned _ }
   claim before folder.save_manifest(_, saved) {
-    last folder.read_manifest returned was and every contents: Contents {
+    last folder.read_manifest returned was and saved.runs == was.runs and every contents: Contents {
       if contents.matches_files() { contents.has_change(saved, was, change) }
     }
   }
@@ -79,8 +79,8 @@ pub fn read<E>(dir: Path, range: Range, receive: fn([Scan]) fails E) {
 
 // Writes the log out as a run at level 0, and starts an empty log.
 fn flush(dir: Path, edit manifest: Manifest) {
-  claim before folder.save_manifest(_, saved) { reads_alike(saved, old manifest) }
-  claim if succeeds { reads_alike(manifest, old manifest) }
+  claim before folder.save_manifest(_, saved) { only_rearranges(saved, old manifest) }
+  claim if succeeds { only_rearranges(manifest, old manifest) }
 
   logged = folder.read_log(dir, manifest.log)
   if logged.entry_count() == 0 { return }
@@ -91,10 +91,6 @@ fn flush(dir: Path, edit manifest: Manifest) {
   manifest.log = Extent { number: manifest.take_number() }
   manifest.logged_entries = 0
   folder.save_manifest(dir, manifest)
-}
-
-spec fn only_rearranges(saved: Manifest) -> Bool {
-  any folder.read_manifest returned was { reads_alike(saved, was) }
 }
 
 // Takes a writer's turn to rearrange the store's files, and removes those that end up unused.
@@ -111,10 +107,10 @@ fn rearrange<E>(dir: Path, work: fn(edit Manifest) fails E) {
 }
 
 fn run_due_compactions(dir: Path, edit manifest: Manifest) {
-  claim before folder.save_manifest(_, saved) { reads_alike(saved, old manifest) }
+  claim before folder.save_manifest(_, saved) { only_rearranges(saved, old manifest) }
 
   while planning.next_due(manifest.runs, manifest.sizes) is some(plan) {
-    invariant reads_alike(manifest, old manifest)
+    invariant only_rearranges(manifest, old manifest)
 
     compaction.carry_out(dir, edit manifest, plan)
   }
@@ -123,7 +119,9 @@ fn run_due_compactions(dir: Path, edit manifest: Manifest) {
 // Flushes the log if it's full, and compacts the levels that are. Call this after a write, once
 // that has been acknowledged.
 pub fn maintain(dir: Path) {
-  claim before folder.save_manifest(_, saved) { only_rearranges(saved) }
+  claim before folder.save_manifest(_, saved) {
+    any folder.read_manifest returned was { only_rearranges(saved, was) }
+  }
 
   rearrange(dir, (edit manifest) => {
     if manifest.logged_entries >= manifest.sizes.run_size { flush(dir, edit manifest) }
@@ -134,7 +132,9 @@ pub fn maintain(dir: Path) {
 // Flushes the log, and merges `level` into the next. With no level it merges them all, which leaves
 // no withdrawal, and no scan that's hidden.
 pub fn compact(dir: Path, level: Size? = none) {
-  claim before folder.save_manifest(_, saved) { only_rearranges(saved) }
+  claim before folder.save_manifest(_, saved) {
+    any folder.read_manifest returned was { only_rearranges(saved, was) }
+  }
 
   rearrange(dir, (edit manifest) => {
     flush(dir, edit manifest)
