@@ -1,6 +1,6 @@
 // Carries out a compaction's plan: merges its runs, and writes the result as new ones.
 import ./contents { Contents, only_rearranges }
-import ./folder { is_durable }
+import ./folder { is_durable, is_free }
 import ./keys { Key, Range }
 import ./layer { Entry, Layer }
 import ./manifest { Manifest, Run }
@@ -17,8 +17,16 @@ spec fn Output.entry(self, contents: Contents, key: Key) -> Entry {
   @pending.entry(key).over(contents.of_runs(@runs, key))
 }
 
+// True if every run so far was written with a number that was given out between these manifests.
+spec fn is_numbered_between(was: Manifest, now: Manifest) -> Bool {
+  was.next_number <= now.next_number and every folder.write_run(_, number, _, _) returned run {
+    run.file.number == number and was.next_number <= number < now.next_number
+  }
+}
+
 fn Output.write(edit self, dir: Path, edit manifest: Manifest, layer: Layer) {
   claim every run in @runs { is_durable(run, old @runs) }
+  claim is_numbered_between(old manifest, manifest)
   claim every contents: Contents {
     if succeeds and contents.matches_files() {
       every key: Key {
@@ -34,6 +42,7 @@ fn Output.write(edit self, dir: Path, edit manifest: Manifest, layer: Layer) {
 // The layer's keys have to come after all that were added before.
 fn Output.add(edit self, dir: Path, edit manifest: Manifest, layer: Layer) {
   claim every run in @runs { is_durable(run, old @runs) }
+  claim is_numbered_between(old manifest, manifest)
   claim every contents: Contents {
     if succeeds and contents.matches_files() {
       every key: Key {
@@ -46,7 +55,7 @@ fn Output.add(edit self, dir: Path, edit manifest: Manifest, layer: Layer) {
   span = joined.span() else return
   var start = span.start
   for end in joined.cut_points(manifest.sizes.run_size) {
-    invariant span.start <= start
+    invariant span.start <= start and is_numbered_between(old manifest, manifest)
     invariant every run in @runs { is_durable(run, old @runs) }
     invariant every contents: Contents {
       if contents.matches_files() {
@@ -67,6 +76,7 @@ fn Output.add(edit self, dir: Path, edit manifest: Manifest, layer: Layer) {
 
 // Writes the runs that replace the plan's inputs, and returns them.
 fn write_outputs(dir: Path, edit manifest: Manifest, plan: Plan) -> List<Run> {
+  claim is_numbered_between(old manifest, manifest)
   claim if succeeds {
     every run in result {
       run.level == plan.target and is_durable(run, old manifest.runs)
@@ -89,6 +99,7 @@ fn write_outputs(dir: Path, edit manifest: Manifest, plan: Plan) -> List<Run> {
   var output = Output { level: plan.target }, merge = Merge.new(inputs, span)
   while not merge.is_done() {
     invariant merge.runs == inputs and merge.end == span.end and span.start <= merge.start
+    invariant is_numbered_between(old manifest, manifest)
     invariant every run in output.runs { is_durable(run, old manifest.runs) }
     invariant every contents: Contents {
       if contents.matches_files() {
@@ -109,11 +120,15 @@ fn write_outputs(dir: Path, edit manifest: Manifest, plan: Plan) -> List<Run> {
 
 // The store changes only at the end, when the manifest is saved.
 pub fn carry_out(dir: Path, edit manifest: Manifest, plan: Plan) {
-  proved require plan.keeps_order(manifest.runs)
+  proved require plan.keeps_order(manifest.runs) and manifest.is_well_numbered()
+  claim if succeeds { manifest.is_well_numbered() }
   claim before folder.save_manifest(_, saved) { only_rearranges(saved, old manifest) }
   claim if succeeds { only_rearranges(manifest, old manifest) }
+  claim before folder.write_run(_, number, _, _) { is_free(number, old manifest) }
 
   outputs = write_outputs(dir, edit manifest, plan)
+  prove every run in outputs { run.file.number < manifest.next_number }
+  prove manifest.is_well_numbered()
   manifest.runs = plan.apply(manifest.runs, outputs)
   folder.save_manifest(dir, manifest)
   folder.remove_unused_files(dir)

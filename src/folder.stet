@@ -32,6 +32,8 @@ fn is_numbered_file(name: Str) -> Bool {
 
 // Makes an empty store. Files that have lost their manifest count as a store, to keep them safe.
 pub fn create(dir: Path, manifest: Manifest) {
+  proved require manifest.is_well_numbered()
+
   io.make_folders(dir)
   _lock = io.lock("{dir}/lock")
   if io.list_names(dir).any(name => name == "manifest" or is_numbered_file(name)) {
@@ -60,6 +62,8 @@ pub fn lock_for_reading(dir: Path) -> io.Lock {
 
 // The file is a checksum of four bytes, and then the manifest.
 pub fn read_manifest(dir: Path) -> Manifest {
+  claim if succeeds { result.is_well_numbered() }
+
   saved = io.read("{dir}/manifest") catch io.Error { reason: :missing, .. } {
     fail FolderError.no_store
   }
@@ -68,11 +72,14 @@ pub fn read_manifest(dir: Path) -> Manifest {
     fail FolderError.damaged("manifest")
   }
 
-  bytes.try_decode<Manifest>(saved[4..]) else fail FolderError.damaged("manifest")
+  manifest = bytes.try_decode<Manifest>(saved[4..]) else fail FolderError.damaged("manifest")
+  if not manifest.is_well_numbered() { fail FolderError.damaged("manifest") }
+  manifest
 }
 
 // Replaces the manifest, atomically and durably.
 pub fn save_manifest(dir: Path, manifest: Manifest) {
+  proved require manifest.is_well_numbered()
   claim if succeeds { io.save(durable: true) returned _ }
   claim io.save.calls.size <= 1
   claim never uses files except [io.save]
@@ -204,6 +211,11 @@ pub fn write_run(dir: Path, number: Size, level: Size, layer: Layer) -> Run {
 pub spec fn is_durable(run: Run, had: [Run]) -> Bool {
   (any earlier in had { earlier.file == run.file })
     or any write_run returned written { written.file == run.file }
+}
+
+// True if a new file with this number replaces none that's in use.
+pub spec fn is_free(number: Int, manifest: Manifest) -> Bool {
+  not manifest.lists(number) and every write_run(_, taken, _, _) returned _ { taken != number }
 }
 
 fn has_readers(dir: Path) -> Bool {

@@ -1,6 +1,7 @@
 // The command that drives the store.
 import cli
 import io
+import ./compaction
 import ./folder
 import ./keys { Range, everything }
 import ./layer { Layer, Scan }
@@ -15,6 +16,10 @@ claim never uses folder.save_manifest except [
   store.maintain,
   store.compact,
 ]
+
+// The claims on these two cover every run that's written, and this one every record.
+claim never uses folder.write_run except [store.flush, compaction.carry_out]
+claim never uses folder.append_to_log except [store.write]
 
 // The claims on these cover every change to a file.
 claim never uses files except [

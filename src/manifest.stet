@@ -39,6 +39,15 @@ pub data Manifest {
 
 pub Manifest is Bytes { is_saved = true }
 
+pub spec fn Manifest.lists(self, number: Int) -> Bool {
+  @log.number == number or any run in @runs { run.file.number == number }
+}
+
+// True if no file that's listed has a number that's still to be given out.
+pub fn Manifest.is_well_numbered(self) -> Bool {
+  @log.number < @next_number and @runs.all(run => run.file.number < @next_number)
+}
+
 // Returns a number for a new file, which no saved manifest has listed.
 pub fn Manifest.take_number(edit self) -> Size {
   @next_number += 1

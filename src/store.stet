@@ -2,7 +2,7 @@
 // So there's no separate recovery, and any number of processes can use a store together.
 import ./compaction
 import ./contents { Contents, only_rearranges }
-import ./folder
+import ./folder { is_free }
 import ./keys { Key, Range }
 import ./layer { Layer, Scan, in_order }
 import ./manifest { Extent, Manifest, Sizes }
@@ -79,8 +79,12 @@ pub fn read<E>(dir: Path, range: Range, receive: fn([Scan]) fails E) {
 
 // Writes the log out as a run at level 0, and starts an empty log.
 fn flush(dir: Path, edit manifest: Manifest) {
+  proved require manifest.is_well_numbered()
+  claim if succeeds { manifest.is_well_numbered() }
   claim before folder.save_manifest(_, saved) { only_rearranges(saved, old manifest) }
   claim if succeeds { only_rearranges(manifest, old manifest) }
+  claim before folder.write_run(_, number, _, _) { is_free(number, old manifest) }
+  claim before folder.save_manifest(_, saved) { is_free(saved.log.number, old manifest) }
 
   logged = folder.read_log(dir, manifest.log)
   if logged.entry_count() == 0 { return }
@@ -107,10 +111,11 @@ fn rearrange<E>(dir: Path, work: fn(edit Manifest) fails E) {
 }
 
 fn run_due_compactions(dir: Path, edit manifest: Manifest) {
+  proved require manifest.is_well_numbered()
   claim before folder.save_manifest(_, saved) { only_rearranges(saved, old manifest) }
 
   while planning.next_due(manifest.runs, manifest.sizes) is some(plan) {
-    invariant only_rearranges(manifest, old manifest)
+    invariant manifest.is_well_numbered() and only_rearranges(manifest, old manifest)
 
     compaction.carry_out(dir, edit manifest, plan)
   }

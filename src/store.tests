@@ -135,6 +135,17 @@ test "a run that reaches outside its listed range is refused" {
   expect scans_in(everything) fails folder.FolderError.damaged("000002.run")
 }
 
+test "a manifest that would give out a live file's number is refused" {
+  create("db")
+  var model = Model.new()
+  write("db", model.write(:load([1, 2])))
+  compact("db")
+  var manifest = folder.read_manifest("db")
+  manifest.next_number = each(manifest.log.number, manifest.runs[0].file.number)
+  folder.save_manifest("db", manifest)
+  expect compact("db") fails folder.FolderError.damaged("manifest")
+}
+
 test "a store isn't created over another, even one that has lost its manifest" {
   create("db")
   expect create("db") fails folder.FolderError.already_a_store
