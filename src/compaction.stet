@@ -19,13 +19,17 @@ spec fn Output.entry(self, contents: Contents, key: Key) -> Entry {
 
 // True if every run so far was written with a number that was given out between these manifests.
 spec fn is_numbered_between(was: Manifest, now: Manifest) -> Bool {
-  was.next_number <= now.next_number and every folder.write_run(_, number, _, _) returned run {
-    run.file.number == number and was.next_number <= number < now.next_number
+  was.next_number <= now.next_number and every folder.write_run(_, number, _, _) returned _ {
+    was.next_number <= number < now.next_number
   }
 }
 
 fn Output.write(edit self, dir: Path, edit manifest: Manifest, layer: Layer) {
   claim every run in @runs { is_durable(run, old @runs) }
+  claim every run in @runs {
+    (old @runs).has(run) or run.file.number < manifest.next_number
+  }
+
   claim is_numbered_between(old manifest, manifest)
   claim every contents: Contents {
     if succeeds and contents.matches_files() {
@@ -42,6 +46,10 @@ fn Output.write(edit self, dir: Path, edit manifest: Manifest, layer: Layer) {
 // The layer's keys have to come after all that were added before.
 fn Output.add(edit self, dir: Path, edit manifest: Manifest, layer: Layer) {
   claim every run in @runs { is_durable(run, old @runs) }
+  claim every run in @runs {
+    (old @runs).has(run) or run.file.number < manifest.next_number
+  }
+
   claim is_numbered_between(old manifest, manifest)
   claim every contents: Contents {
     if succeeds and contents.matches_files() {
@@ -57,6 +65,10 @@ fn Output.add(edit self, dir: Path, edit manifest: Manifest, layer: Layer) {
   for end in joined.cut_points(manifest.sizes.run_size) {
     invariant span.start <= start and is_numbered_between(old manifest, manifest)
     invariant every run in @runs { is_durable(run, old @runs) }
+    invariant every run in @runs {
+      (old @runs).has(run) or run.file.number < manifest.next_number
+    }
+
     invariant every contents: Contents {
       if contents.matches_files() {
         every key: Key {
@@ -76,7 +88,14 @@ fn Output.add(edit self, dir: Path, edit manifest: Manifest, layer: Layer) {
 
 // Writes the runs that replace the plan's inputs, and returns them.
 fn write_outputs(dir: Path, edit manifest: Manifest, plan: Plan) -> List<Run> {
-  claim is_numbered_between(old manifest, manifest)
+  proved require manifest.is_well_numbered()
+  claim before folder.write_run(_, number, _, _) { is_free(number, old manifest) }
+  claim manifest == Manifest { ..old manifest, next_number: manifest.next_number }
+  claim manifest.next_number >= old manifest.next_number
+  claim if succeeds {
+    every run in result { run.file.number < manifest.next_number }
+  }
+
   claim if succeeds {
     every run in result {
       run.level == plan.target and is_durable(run, old manifest.runs)
@@ -101,6 +120,7 @@ fn write_outputs(dir: Path, edit manifest: Manifest, plan: Plan) -> List<Run> {
     invariant merge.runs == inputs and merge.end == span.end and span.start <= merge.start
     invariant is_numbered_between(old manifest, manifest)
     invariant every run in output.runs { is_durable(run, old manifest.runs) }
+    invariant every run in output.runs { run.file.number < manifest.next_number }
     invariant every contents: Contents {
       if contents.matches_files() {
         merge.is_from(contents) and every key: Key {
@@ -118,18 +138,25 @@ fn write_outputs(dir: Path, edit manifest: Manifest, plan: Plan) -> List<Run> {
   output.runs
 }
 
+// Lists the outputs in place of the plan's inputs. Inside `carry_out`, this is very slow to prove.
+fn with_outputs(manifest: Manifest, plan: Plan, outputs: [Run]) -> Manifest {
+  proved require plan.keeps_order(manifest.runs)
+  proved require every run in outputs { run.level == plan.target }
+
+  Manifest { ..manifest, runs: plan.apply(manifest.runs, outputs) }
+}
+
 // The store changes only at the end, when the manifest is saved.
 pub fn carry_out(dir: Path, edit manifest: Manifest, plan: Plan) {
   proved require plan.keeps_order(manifest.runs) and manifest.is_well_numbered()
-  claim if succeeds { manifest.is_well_numbered() }
+  claim if succeeds {
+    manifest.is_well_numbered() and only_rearranges(manifest, old manifest)
+  }
+
   claim before folder.save_manifest(_, saved) { only_rearranges(saved, old manifest) }
-  claim if succeeds { only_rearranges(manifest, old manifest) }
-  claim before folder.write_run(_, number, _, _) { is_free(number, old manifest) }
 
   outputs = write_outputs(dir, edit manifest, plan)
-  prove every run in outputs { run.file.number < manifest.next_number }
-  prove manifest.is_well_numbered()
-  manifest.runs = plan.apply(manifest.runs, outputs)
+  manifest = with_outputs(manifest, plan, outputs)
   folder.save_manifest(dir, manifest)
   folder.remove_unused_files(dir)
 }

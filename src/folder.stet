@@ -21,9 +21,19 @@ pub FolderError is Shown {
   }
 }
 
+fn writers_lock(dir: Path) -> Path { "{dir}/lock" }
+
+fn readers_lock(dir: Path) -> Path { "{dir}/" }
+
 fn log_name(log: Extent) -> Text { "{log.number.zero_pad(6)}.wal" }
 
 fn run_name(run: Extent) -> Text { "{run.number.zero_pad(6)}.run" }
+
+// A file with a free number has a name of its own.
+pub proof fn names_differ(a: Extent, b: Extent) {
+  claim if a.number != b.number { run_name(a) != run_name(b) and log_name(a) != log_name(b) }
+  claim run_name(a) != log_name(b) and run_name(a) != "manifest" and log_name(a) != "manifest"
+}
 
 fn is_numbered_file(name: Str) -> Bool {
   (number, suffix) = name.cut('.')
@@ -33,9 +43,17 @@ fn is_numbered_file(name: Str) -> Bool {
 // Makes an empty store. Files that have lost their manifest count as a store, to keep them safe.
 pub fn create(dir: Path, manifest: Manifest) {
   proved require manifest.is_well_numbered()
+  claim never uses files except [files.read, io.make_folders, io.lock, io.sync, save_manifest]
+
+  // A store is never made over another.
+  claim before io.list_names(_) { io.lock(writers_lock(dir), shared: false) returned _ }
+  claim before save_manifest(_, _) {
+    last io.list_names(dir) returned names
+      and every name in names { name != "manifest" and not is_numbered_file(name) }
+  }
 
   io.make_folders(dir)
-  _lock = io.lock("{dir}/lock")
+  _lock = io.lock(writers_lock(dir))
   if io.list_names(dir).any(name => name == "manifest" or is_numbered_file(name)) {
     io.sync(dir)  // The run that made it may have been killed before it synced.
     fail FolderError.already_a_store
@@ -50,19 +68,26 @@ pub fn check_has_store(dir: Path) {
 
 // Waits until no other writer is at work, and keeps them out until the result is dropped.
 pub fn lock_for_writing(dir: Path) -> io.Lock {
+  claim if succeeds { io.lock(writers_lock(dir), shared: false) returned _ }
+
   check_has_store(dir)
-  io.lock("{dir}/lock")
+  io.lock(writers_lock(dir))
 }
 
 // Keeps every file that the manifest lists from now on, until the result is dropped.
 pub fn lock_for_reading(dir: Path) -> io.Lock {
+  claim if succeeds { io.lock(readers_lock(dir)) returned _ }
+
   check_has_store(dir)
-  io.lock("{dir}/", shared: true)
+  io.lock(readers_lock(dir), shared: true)
 }
 
 // The file is a checksum of four bytes, and then the manifest.
 pub fn read_manifest(dir: Path) -> Manifest {
   claim if succeeds { result.is_well_numbered() }
+  claim if succeeds {
+    last io.read returned saved and saved.size >= 4 and saved.le32(0) == crc.crc32c(0, saved[4..])
+  }
 
   saved = io.read("{dir}/manifest") catch io.Error { reason: :missing, .. } {
     fail FolderError.no_store
@@ -73,7 +98,7 @@ pub fn read_manifest(dir: Path) -> Manifest {
   }
 
   manifest = bytes.try_decode<Manifest>(saved[4..]) else fail FolderError.damaged("manifest")
-  if not manifest.is_well_numbered() { fail FolderError.damaged("manifest") }
+  if not manifest.check_numbers() { fail FolderError.damaged("manifest") }
   manifest
 }
 
@@ -109,6 +134,8 @@ fn read_log_bytes(dir: Path, log: Extent) -> List<u8> {
 
 // The log is a layer for each write, oldest first. This returns them merged.
 pub fn read_log(dir: Path, log: Extent) -> Layer {
+  claim if succeeds and log.size > 0 { read_extent(extent: log) returned _ }
+  claim never uses files except [read_extent]
   claim if succeeds and log.size == 0 {
     every key: Key { result.entry(key) is :nothing }
   }
@@ -167,6 +194,8 @@ pub fn append_to_log(dir: Path, log: Extent, layer: Layer) -> Extent {
 
 pub fn read_run(dir: Path, run: Run) -> Layer {
   claim if succeeds { result.lies_in(run.range) }
+  claim if succeeds { read_extent(extent: run.file) returned _ }
+  claim never uses files except [read_extent]
 
   name = run_name(run.file)
   layer =
@@ -219,14 +248,36 @@ pub spec fn is_free(number: Int, manifest: Manifest) -> Bool {
 }
 
 fn has_readers(dir: Path) -> Bool {
-  _lock = io.lock("{dir}/", 0s) catch io.Error { reason: :busy, .. } { return true }
+  claim if succeeds and not result { io.lock(readers_lock(dir), shared: false) returned _ }
+
+  _lock = io.lock(readers_lock(dir), 0s) catch io.Error { reason: :busy, .. } { return true }
   false
 }
+
+fn remove_file(dir: Path, name: Str) { io.remove("{dir}/{name}", durable: false) }
 
 // Removes the logs and runs that were replaced, or that a killed writer left. The caller has to
 // hold the writers' lock. While there are readers, they're left for a later writer.
 pub fn remove_unused_files(dir: Path) {
+  claim never uses files except [
+    files.read,
+    io.lock,
+    io.sync,
+    file_changes.remove_temps,
+    remove_file,
+  ]
   claim before io.remove(_, _) { has_readers(dir) returned false and io.sync(dir) returned _ }
+
+  // It only removes a numbered file that the manifest doesn't list.
+  claim before remove_file(_, name) {
+    is_numbered_file(name)
+      and last read_manifest(dir) returned manifest
+      and name != log_name(manifest.log)
+      and every run in manifest.runs { name != run_name(run.file) }
+  }
+
+  // That manifest is the one that's synced, and the one that a reader gets after the check.
+  claim before read_manifest(_) { has_readers never called and io.sync never called }
 
   manifest = read_manifest(dir)
   var live = Set.of(manifest.runs.map(run => run_name(run.file)))
@@ -237,5 +288,5 @@ pub fn remove_unused_files(dir: Path) {
 
   // The manifest's writer may have been killed before it synced, and the one before needs these.
   io.sync(dir)
-  for name in unused { io.remove("{dir}/{name}", durable: false) }
+  for name in unused { remove_file(dir, name) }
 }

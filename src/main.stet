@@ -18,7 +18,7 @@ claim never uses folder.save_manifest except [
 ]
 
 // The claims on these two cover every run that's written, and this one every record.
-claim never uses folder.write_run except [store.flush, compaction.carry_out]
+claim never uses folder.write_run except [store.flush, compaction.write_outputs]
 claim never uses folder.append_to_log except [store.write]
 
 // The claims on these cover every change to a file.

@@ -44,7 +44,13 @@ pub spec fn Manifest.lists(self, number: Int) -> Bool {
 }
 
 // True if no file that's listed has a number that's still to be given out.
-pub fn Manifest.is_well_numbered(self) -> Bool {
+pub spec fn Manifest.is_well_numbered(self) -> Bool {
+  @log.number < @next_number and every run in @runs { run.file.number < @next_number }
+}
+
+pub fn Manifest.check_numbers(self) -> Bool {
+  claim result == @is_well_numbered()
+
   @log.number < @next_number and @runs.all(run => run.file.number < @next_number)
 }
 

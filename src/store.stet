@@ -19,6 +19,7 @@ pub fn write(dir: Path, change: Layer) {
   }
 
   claim if succeeds { folder.save_manifest returned _ }
+  claim before folder.read_manifest(_) { folder.lock_for_writing(dir) returned _ }
   claim before folder.save_manifest(_, saved) {
     last folder.read_manifest returned was and saved.runs == was.runs and every contents: Contents {
       if contents.matches_files() { contents.has_change(saved, was, change) }
@@ -54,6 +55,7 @@ pub fn read<E>(dir: Path, range: Range, receive: fn([Scan]) fails E) {
 
   // Each comes with all the scans that one manifest has there, and no others, once and in order.
   claim folder.read_manifest.calls.size <= 1
+  claim before folder.read_manifest(_) { folder.lock_for_reading(dir) returned _ }
   claim before deliver(_, scans, _) { in_order(scans) }
   claim before deliver(window, scans, _) {
     last folder.read_manifest returned manifest and every contents: Contents {
@@ -99,6 +101,8 @@ fn flush(dir: Path, edit manifest: Manifest) {
 
 // Takes a writer's turn to rearrange the store's files, and removes those that end up unused.
 fn rearrange<E>(dir: Path, work: fn(edit Manifest) fails E) {
+  claim before folder.read_manifest(_) { folder.lock_for_writing(dir) returned _ } except [work]
+
   _lock = folder.lock_for_writing(dir)
   var manifest = folder.read_manifest(dir)
   work(edit manifest) catch e {
