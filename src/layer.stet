@@ -311,3 +311,8 @@ proof fn newest_entry_splits(layers: [Layer], at: Int, key: Key) {
 
   if at < layers.size { newest_entry_splits(layers[..layers.size - 1], at, key) }
 }
+
+pub proof fn a_saved_layer_reads_back(layer: Layer) {
+  claim Layer.from_stand_in(layer.stand_in()) == layer
+  claim bytes.try_decode<Layer>(bytes.encode(layer)) == layer
+}

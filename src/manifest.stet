@@ -59,3 +59,7 @@ pub fn Manifest.take_number(edit self) -> Size {
   @next_number += 1
   @next_number - 1
 }
+
+pub proof fn a_saved_manifest_reads_back(manifest: Manifest) {
+  claim bytes.try_decode<Manifest>(bytes.encode(manifest)) == manifest
+}

@@ -11,20 +11,27 @@ pub spec fn covers(ranges: [Range], key: Key) -> Bool {
   any range in ranges { range.has(key) }
 }
 
+// True of a set's own ranges, which `RangeSet.of` leaves as they are.
+spec fn are_apart(ranges: [Range]) -> Bool {
+  every j in 0..ranges.size {
+    every i in 0..j { ranges[i].end < ranges[j].start }
+  }
+}
+
 pub fn RangeSet.empty() -> RangeSet { RangeSet {} }
 
 // The ranges may be in any order, and may overlap.
 pub fn RangeSet.of(ranges: [Range]) -> RangeSet {
   claim every key: Key { covers(result.ranges, key) == covers(ranges, key) }
+  claim if are_apart(ranges) { result.ranges == ranges }
 
   sorted = ranges.sorted_by(range => range.start)
+  prove if are_apart(ranges) { sorted == ranges }
   var joined = List<Range>()
   for at, range in sorted {
+    invariant if are_apart(ranges) { joined == ranges[..at] }
     invariant every key: Key { covers(joined, key) == covers(sorted[..at], key) }
-    invariant every j in 0..joined.size {
-      every i in 0..j { joined[i].end < joined[j].start }
-    }
-
+    invariant are_apart(joined)
     invariant every earlier in joined {
       every later in sorted[at..] { earlier.start <= later.start }
     }
