@@ -6,7 +6,7 @@ import crc
 import file_changes
 import io
 import ./keys { Key }
-import ./layer { Layer, flatten }
+import ./layer { Layer, flatten, newest_entry }
 import ./manifest { Extent, Manifest, Run }
 
 pub type FolderError = no_store | already_a_store | damaged(Text)
@@ -132,6 +132,35 @@ fn read_log_bytes(dir: Path, log: Extent) -> List<u8> {
   if log.size == 0 { [] } else { read_extent(dir, log_name(log), log) }
 }
 
+// The bytes of a log that has had these layers added to it.
+spec fn log_bytes(records: [Layer]) -> [u8] { records.flat_map(record => bytes.written(record)) }
+
+fn decode_records(contents: [u8]) -> List<Layer>? {
+  claim if contents.is_empty() { result is some(found) and found.is_empty() }
+  claim every records: List<Layer> {
+    if contents == log_bytes(records) { result == records }
+  }
+
+  var layers = List<Layer>(), at = 0
+  while at < contents.size {
+    invariant every records: List<Layer> {
+      if contents == log_bytes(records) {
+        layers.is_prefix_of(records) and at == log_bytes(records[..layers.size]).size
+      }
+    }
+
+    prove every records: List<Layer> {
+      if contents == log_bytes(records) {
+        layers.size < records.size and appears_at(contents, bytes.written(records[layers.size]), at)
+      }
+    }
+
+    layers.push(try bytes.try_decode_at<Layer>(contents, edit at))
+  }
+
+  layers
+}
+
 // The log is a layer for each write, oldest first. This returns them merged.
 pub fn read_log(dir: Path, log: Extent) -> Layer {
   claim if succeeds and log.size > 0 { read_extent(extent: log) returned _ }
@@ -140,15 +169,15 @@ pub fn read_log(dir: Path, log: Extent) -> Layer {
     every key: Key { result.entry(key) is :nothing }
   }
 
-  contents = read_log_bytes(dir, log)
-  var layers = List<Layer>(), at = 0
-  while at < contents.size {
-    layer =
-      bytes.try_decode_at<Layer>(contents, edit at) else fail FolderError.damaged(log_name(log))
-    layers.push(layer)
+  claim if succeeds {
+    last read_log_bytes(dir, log) returned contents and every records: List<Layer> {
+      if contents == log_bytes(records) {
+        every key: Key { result.entry(key) == newest_entry(records, key) }
+      }
+    }
   }
 
-  flatten(layers)
+  flatten(decode_records(read_log_bytes(dir, log)) else fail FolderError.damaged(log_name(log)))
 }
 
 // Adds a layer to the log, durably, and returns the extent that includes it.
