@@ -23,7 +23,8 @@
 - A reel is a whole number from 0 up. Measurements have no set unit or plausible range, since a faulty
   sensor's values have to be stored too.
 - Nothing is rounded. A measurement with more than six decimals is refused, and so is a time that's
-  finer than a microsecond. A time needs its offset or a Z, and is printed in UTC.
+  finer than a microsecond, or in a leap second. A time needs its offset or a Z, and is printed in
+  UTC.
 - The columns are always in the same order. The header is optional, and it and blank lines are
   skipped wherever they are. The last line needs no newline, so one that was cut short inside its
   last number is taken as it stands.

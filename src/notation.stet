@@ -13,6 +13,7 @@ pub table Mistake | message: LogLine {
   bad_row         | "expected four cells of CSV: reel,time,moisture,thickness"
   bad_reel        | "a reel must be a whole number, from 0 to 2^63 - 1"
   bad_time        | "a time must look like 2027-01-06T08:00:00Z, and be no finer than a microsecond"
+  leap_second     | "a time can't be in a leap second"
   bad_measurement | "a measurement must be a number with at most six decimals, within ±9e12"
   backward_range  | "the range ends before it begins"
 }
@@ -22,13 +23,15 @@ fn parse_reel(text: Str) -> Reel {
   Reel.of(number) else fail Mistake.bad_reel
 }
 
-// Rounding a finer time could give two scans the same key, so it's refused.
+// Rounding a finer time or a leap second could give two scans the same key, so they're refused.
 fn parse_time(text: Str) -> Moment {
   if text.cut('.').1 is some(fraction) and fraction.skip(0, digits) > 6 {
     if fraction.skip(6, "0") < fraction.skip(0, digits) { fail Mistake.bad_time }
   }
 
-  time.parse(text) else fail Mistake.bad_time
+  moment = time.parse(text) else fail Mistake.bad_time
+  if text.slice(17, 19) == "60" { fail Mistake.leap_second }  // These digits are the seconds.
+  moment
 }
 
 const digits = ascii_set("0123456789")

@@ -29,6 +29,12 @@ test "a row that can't be stored exactly is refused" {
   expect reprinted("7,2027-01-06T08:00:00Z,6.5,") fails Mistake.bad_measurement
 }
 
+test "a leap second is refused, and doesn't take the place of another scan" {
+  moment = each("2016-12-31T23:59:60Z", "2016-12-31T23:59:60.5Z", "2017-01-01 00:59:60+01:00")
+  expect reprinted("7,{moment},6.5,1") fails Mistake.leap_second
+  expect parse_range("7@{moment}", none) fails Mistake.leap_second
+}
+
 test "a row reads back as the scan that was printed" (reel: Reel, micros: u32, a: Int, b: Int) {
   key = Key { reel, time: Moment.epoch() + 1us * Int(micros) }
   scan = Scan { key, moisture: Measurement.units(a), thickness: Measurement.units(b) }
