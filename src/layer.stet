@@ -4,13 +4,16 @@
 // A layer's withdrawals only hide the scans of older layers. Its own scans came after them. So the
 // order of the layers is all the history that's needed, and nothing has a sequence number.
 import bytes { Bytes }
-import ./keys { Key, Range, end_of_time, start_of_time }
+import ./keys { Key, Range, end_of_time, everything, start_of_time }
 import ./range_set { RangeSet, covers }
 
 pub type Measurement = Decimal(6)
 
 pub data Scan { key: Key, moisture: Measurement, thickness: Measurement }
   where start_of_time <= key.time < end_of_time
+
+// A read with no range leaves no scan out.
+claim every scan: Scan { everything.has(scan.key) }
 
 pub type Layer { pub readonly scans: List<Scan>, pub readonly withdrawn: RangeSet }
   claim in_order(@scans)

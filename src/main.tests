@@ -1,6 +1,7 @@
 // These tests run the real command on a simulated machine.
 import server/scenarios { CommandResult, read_file, run_command, start_command, becomes_true }
 import ./commands { heading, output_of, row }
+import ./samples { Slot, Stretch }
 
 with scenarios
 
@@ -19,6 +20,75 @@ test "scans are loaded, read in order, withdrawn and corrected" {
     expect output_of("withdraw db 7@2027-01-06T08:01:00Z 7") == "withdrawn\n"
     expect output_of("load db", row(7, 2, 7)) == "stored 1 scan, through line 1\n"
     expect output_of("read db") == heading + row(7, 0, 5) + row(7, 2, 7) + row(8, 0, 6)
+  })
+}
+
+test "a correction in the same file wins, whichever batch it's in" {
+  with_store(() => {
+    _ = output_of("load db --batch {each(1..=3)}", row(7, 0, 99) + row(8, 0, 6) + row(7, 0, 5))
+    expect output_of("read db") == heading + row(7, 0, 5) + row(8, 0, 6)
+  })
+}
+
+test "the first and last possible scans are read, compacted and withdrawn" {
+  first = "0,0000-01-01T00:00:00.000Z,1,1\n"
+  last = "9223372036854775807,9999-12-31T23:59:59.999999Z,2,2\n"
+  with_store(() => {
+    _ = output_of("load db", last + first)
+    expect output_of("read db") == heading + first + last
+    _ = output_of("compact db")
+    expect output_of("read db") == heading + first + last
+    _ = output_of("withdraw db 0 9223372036854775807")
+    expect output_of("read db") == heading
+  })
+}
+
+type Few = Int where 1 <= it <= 3
+type Slots = List<Slot> where it.size <= 8
+type Action = load(Slots, Few) | withdraw(Stretch) | compact(Few)
+type Actions = List<Action> where it.size <= 10
+
+// Here a slot's times are a minute apart. A whole reel's end is named by just the reel.
+fn range_arguments(stretch: Stretch) -> Text {
+  (from, to) = (min(stretch.a, stretch.b), max(stretch.a, stretch.b))
+  from_time = if from % 4 == 0 { "" } else { "@2027-01-06T08:0{from % 4}:00Z" }
+  to_time = if to % 4 == 3 { "" } else { "@2027-01-06T09:0{to % 4}:00+01:00" }
+  "{from / 4}{from_time} {to / 4}{to_time}"
+}
+
+// The proofs start at the store, so this covers the way from a command line to it, and back.
+test "the command prints what a plain list of rows has" (actions: Actions, window: Stretch) {
+  set_time_limit(120s)
+  scenarios.run(main, autostart: false, () => {
+    _ = output_of("create db --run-size 2 --growth 2")
+    var rows = List.filled(12, Text("")), loaded = 0
+    for action in actions {
+      match action {
+        :load(slots, batch) => {
+          var input = ""
+          for slot in slots {
+            loaded += 1
+            rows[slot] = row(slot / 4, slot % 4, loaded)
+            input.add(rows[slot])
+          }
+
+          _ = output_of("load db --batch {batch}", input)
+        }
+        :withdraw(stretch) => {
+          for slot in 0..12 {
+            if stretch.has(slot) { rows[slot] = "" }
+          }
+
+          _ = output_of("withdraw db {range_arguments(stretch)}")
+        }
+        :compact(level) => _ = output_of("compact db --level {level - 1}")
+      }
+
+      expect output_of("read db") == heading + rows.join("")
+    }
+
+    in_window = rows[min(window.a, window.b)..=max(window.a, window.b)]
+    expect output_of("read db {range_arguments(window)}") == heading + in_window.join("")
   })
 }
 
