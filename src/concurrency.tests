@@ -22,6 +22,12 @@ test "two commands at once act as if one ran after the other" {
   with_busy_store(() => check_concurrent(first, second, reads: ["read db"]))
 }
 
+test "of two commands that create one store, just one succeeds" {
+  scenarios.run(main.main, autostart: false, () => {
+    check_concurrent("create db", "create db --run-size 1")
+  })
+}
+
 test "four commands at once lose none of each other's work" {
   set_time_limit(300s)
   with_busy_store(() => {

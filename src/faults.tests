@@ -86,6 +86,20 @@ test "whatever fails, all that was acknowledged is there afterward" {
   })
 }
 
+// Removals aren't synced, so a power cut may bring an unused file back until the writer after that.
+test "the next writer removes whatever a killed one left" {
+  scenarios.run(main.main, autostart: false, () => {
+    _ = output_of("create db --run-size 1")
+    _ = output_of("load db", row(1, 0, 5))
+    _ = simulate(except: [:power_loss], () => run_command("load db", input: row(2, 0, 6)))
+    _ = output_of("withdraw db 1 2")
+    _ = output_of("compact db")
+    paths = main_host().edit_disk((edit disk) => disk.files.keys())
+    expect paths.filter_map(path => path.cut_text("db/").1.map(name => Text(name))).sorted()
+      == ["lock", "manifest"]
+  })
+}
+
 test "a store whose creation was cut short can be created again" {
   scenarios.run(main.main, autostart: false, () => {
     created = simulate(() => run_command("create db"))

@@ -88,6 +88,15 @@ test "a withdrawal is kept until it reaches the scans that it hides, and then di
   expect runs().map(run => (run.level, run.scan_count, run.withdrawal_count)) == [(3, 3, 0)]
 }
 
+test "a merge cuts its output into runs of the store's size" {
+  create("db", Sizes { run_size: 3 })
+  var model = Model.new()
+  take_step(edit model, :change(:load([0, 2, 4, 6, 8])))
+  take_step(edit model, :change(:load([1, 3, 5])))
+  take_step(edit model, :compact_all)
+  expect runs().map(run => run.scan_count) == [3, 3, 2]
+}
+
 test "a compaction that fills the disk gives the room back" {
   create("db", Sizes { run_size: 2 })
   var model = Model.new()
@@ -158,11 +167,12 @@ test "a store isn't created over another, even one that has lost its manifest" {
 test "a full log becomes a run, and only the store's own old files are removed" {
   create("db", Sizes { run_size: 2 })
   io.save("db/20270106.log", "the engineer's notes")
+  io.save("db/7.run", "the engineer's script")
   io.save("db/000009.run", "half of a run")
   var model = Model.new()
   write("db", model.write(:load([1, 2])))
   maintain("db")
-  expect io.list_names("db") == ["000002.run", "20270106.log", "lock", "manifest"]
+  expect io.list_names("db") == ["000002.run", "20270106.log", "7.run", "lock", "manifest"]
 }
 
 test "a slow reader keeps its runs, and a later writer removes them" {
@@ -178,4 +188,11 @@ test "a slow reader keeps its runs, and a later writer removes them" {
   expect found == model.read()
   maintain("db")
   expect io.list_names("db") == ["lock", "manifest"]
+}
+
+test "one reader doesn't wait for another" {
+  create("db")
+  var model = Model.new()
+  take_step(edit model, :change(:load([1, 2])))
+  read("db", everything, scans => { expect scans_in(everything) == scans })
 }
