@@ -140,9 +140,13 @@ pub fn Plan.apply(self, runs: Runs, outputs: [Run]) -> Runs {
   below = runs.filter(run => not @takes(run) and run.level > @target)
   beside = runs.filter(run => not @takes(run) and run.level == @target)
   above = runs.filter(run => not @takes(run) and run.level < @target)
-  prove below == @runs_at(:below, runs)
-  prove beside == @runs_at(:beside, runs)
-  prove above == @runs_at(:above, runs)
+
+  // The lemmas know these lists by their places.
+  proof {
+    prove below == @runs_at(:below, runs)
+    prove beside == @runs_at(:beside, runs)
+    prove above == @runs_at(:above, runs)
+  }
 
   at_target = (beside + outputs).sorted_by(run => run.range.start)
   spec sorted = at_target

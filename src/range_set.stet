@@ -26,10 +26,8 @@ pub fn RangeSet.of(ranges: [Range]) -> RangeSet {
   claim if are_apart(ranges) { result.ranges == ranges }
 
   sorted = ranges.sorted_by(range => range.start)
-  prove if are_apart(ranges) { sorted == ranges }
   var joined = List<Range>()
   for at, range in sorted {
-    invariant if are_apart(ranges) { joined == ranges[..at] }
     invariant every key: Key { covers(joined, key) == covers(sorted[..at], key) }
     invariant are_apart(joined)
     invariant every earlier in joined {

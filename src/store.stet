@@ -68,8 +68,7 @@ pub fn read<E>(dir: Path, range: Range, receive: fn([Scan]) fails E) {
   logged = folder.read_log(dir, manifest.log)
   var merge = Merge.new(manifest.runs, range)
   while not merge.is_done() {
-    invariant merge.runs == manifest.runs and merge.end == range.end
-    invariant is_delivered_up_to(merge.start, range)
+    invariant is_delivered_up_to(merge.start, range)  // So no key is skipped or repeated.
     invariant every contents: Contents {
       if contents.matches_files() { merge.is_from(contents) }
     }

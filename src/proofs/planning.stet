@@ -22,8 +22,6 @@ proof fn one_run_per_level_has_key(runs: Runs, level: Size, key: Key) {
       if a.level == level and b.level == level and a.range.has(key) and b.range.has(key) { a == b }
     }
   }
-
-  all_pairs_in_order(runs, runs.size)
 }
 
 // Where a run stands to a plan. Among the runs that share a key, this is also their order of age.
@@ -89,14 +87,18 @@ proof fn splits_by_place(plan: Plan, runs: Runs, count: Size, contents: Contents
     == contents.of_run(runs[at], key).over(contents.of_runs(runs[..at], key))
   if contents.of_run(runs[at], key) is :nothing { return }
 
-  // The new run has the key, so no earlier one with that key stands in a higher place.
   all_pairs_in_order(runs, count)
   place = plan.place_of(runs[at])
+
+  // The new run has the key, so no earlier one with that key stands in a higher place.
   prove if place is not :above { plan.entry_at(:above, runs[..at], contents, key) is :nothing }
+
+  // A run that's left at the target or below it is never newer than an input with the same key.
   prove if place is :beside | :below {
     plan.entry_at(:taken, runs[..at], contents, key) is :nothing
   }
 
+  // Nor can a run that's left at the target be older than such an input, or than a deeper run.
   prove if place is :taken | :below {
     plan.entry_at(:beside, runs[..at], contents, key) is :nothing
   }
@@ -129,7 +131,6 @@ proof fn outputs_stand_in_for_inputs(
     prove contents.of_runs(at_target, key) == contents.of_runs(beside + outputs, key)
 
     splits_by_place(plan, runs, runs.size, contents, key)
-    prove runs[..runs.size] == runs
     prove plan.runs_at(:taken, runs) == runs.filter(run => plan.takes(run))
     contents.joins(beside, outputs, key)
     contents.joins(below, at_target, key)
