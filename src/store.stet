@@ -46,6 +46,8 @@ spec fn is_delivered_up_to(key: Key, range: Range) -> Bool {
 // Passes the range's scans to `receive`, in order, some at a time. They're as the store had them at
 // one moment, whatever is written meanwhile.
 pub fn read<E>(dir: Path, range: Range, receive: fn([Scan]) fails E) {
+  claim never uses files except [files.read, folder.lock_for_reading, receive]
+
   // The windows follow each other, from one end of the range to the other.
   claim before deliver(window, _, _) {
     is_delivered_up_to(window.start, range) and window.end <= range.end
