@@ -128,6 +128,15 @@ test "a load stops at a bad line, and keeps what came before it" {
   })
 }
 
+test "a row that was cut short inside its last number doesn't replace the scan" {
+  with_store(() => {
+    _ = output_of("load db", row(7, 0, 5))
+    ended = run_command("load db", input: "7,2027-01-06T08:00:00.000Z,5,10")
+    expect output_of("read db") == heading + row(7, 0, 5)
+    expect ended.exit_code == 1 and ended.stdout == ""
+  })
+}
+
 test "a live feed is acknowledged as it comes, and holds no other command up" {
   with_store(() => {
     feed = start_command("load db --batch 1")
