@@ -137,6 +137,20 @@ test "a row that was cut short inside its last number doesn't replace the scan" 
   })
 }
 
+test "wherever the input is cut, just the rows that arrived whole are stored" {
+  set_time_limit(120s)
+  ending = each("\n", "\r\n")
+  rows = [row(7, 0, 5), row(7, 1, 6)]
+  whole = (heading + rows.join("")).replace("\n", ending)
+  input = whole.first_bytes(each(0..=whole.size))
+  with_store(() => {
+    ended = run_command("load db", input: input)
+    arrived = rows.filter(text => input.contains(text.replace("\n", ending)))
+    expect output_of("read db") == heading + arrived.join("")
+    expect ended.exit_code == if input.is_empty() or input.ends_with("\n") { 0 } else { 1 }
+  })
+}
+
 test "a live feed is acknowledged as it comes, and holds no other command up" {
   with_store(() => {
     feed = start_command("load db --batch 1")
