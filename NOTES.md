@@ -9,6 +9,9 @@
   is visible, even if it has the values that were withdrawn.
 - **What is a scan?** One moisture and one thickness, for a reel's number and a time. It has no
   profile across the sheet, so a second scan with the same reel and time replaces the first.
+- **May the last line of a load lack its newline?** Here it may not, though CSV allows that, since a
+  row that was cut short at 104.5 would be stored as 104 or 10. The load stores the rows before it,
+  and exits with 1. An input that's cut between two lines still looks complete.
 
 ## Rules that must always hold
 1. A reading that I withdrew never comes back.
@@ -26,8 +29,7 @@
   finer than a microsecond, or in a leap second. A time needs its offset or a Z, and is printed in
   UTC.
 - The columns are always in the same order. The header is optional, and it and blank lines are
-  skipped wherever they are. The last line needs no newline, so one that was cut short inside its
-  last number is taken as it stands.
+  skipped wherever they are.
 - A load stops at its first bad line, after storing and acknowledging all the scans before it.
 - Each batch is stored wholly or not at all, but a load of several batches may be stored in part.
 - A write that wasn't acknowledged may still have been stored. One that was stays stored, even if the

@@ -1,6 +1,8 @@
 // The command that drives the store.
 import cli
 import io
+import streams
+import system
 import ./compaction
 import ./folder
 import ./keys { Range, everything }
@@ -79,11 +81,24 @@ fn Loader.store_batch(edit self, dir: Path) {
   @batch.clear()
 }
 
+// Unlike `io.Reader.each_line`, this keeps each line's ending, which shows that it arrived whole.
+fn each_line_with_ending<E>(file: cli.File?, handle: fn([u8]) fails E) {
+  var input = io.reader_or_stdin(file?.path()), lines = streams.LineReader.new(system.no_limit)
+  loop {
+    has_line = lines.next(() => input.next()) catch streams.LineTooLong(_) {
+      panic("lines have no limit")
+    }
+
+    if not has_line { return }
+    handle(lines.line_with_ending())
+  }
+}
+
 // Stops at the first bad line, after storing all that came before it.
 fn load(dir: Path, file: cli.File?, batch_size: BatchSize) {
   folder.check_has_store(dir)
   var parser = ScanParser.new(), loader = Loader {}, number = 0
-  io.reader_or_stdin(file?.path()).each_line(line => {
+  each_line_with_ending(file, line => {
     number += 1
     parsed = parser.parse(line) catch mistake {
       loader.store_batch(dir)

@@ -10,6 +10,7 @@ const columns: List<Text> = ["reel", "time", "moisture", "thickness"]
 pub const header = columns.join(",")
 
 pub table Mistake | message: LogLine {
+  unfinished_line | "it has no newline, so it may have been cut short. If it's whole, add one"
   bad_row         | "expected four cells of CSV: reel,time,moisture,thickness"
   bad_reel        | "a reel must be a whole number, from 0 to 2^63 - 1"
   bad_time        | "a time must look like 2027-01-06T08:00:00Z, and be no finer than a microsecond"
@@ -45,8 +46,11 @@ pub unique type ScanParser { rows: csv.LineReader }
 
 pub fn ScanParser.new() -> ScanParser { ScanParser { rows: csv.line_reader(',') } }
 
-// Returns none for a blank line or a header. Files that were joined have a header in the middle.
+// Takes a line with its ending, and returns none for a blank one or a header. Files that were
+// joined have a header in the middle.
 pub fn ScanParser.parse(edit self, line: [u8]) -> Scan? {
+  // What's left of a number that was cut short would pass for another number.
+  if not line.ends_with("\n") { fail Mistake.unfinished_line }
   match @rows.add_line(line) {
     :row => {}
     :need_input if not @rows.is_mid_row() => return none

@@ -1,15 +1,16 @@
 fn reprinted(line: Str) -> Text {
   var parser = ScanParser.new(), out = ""
-  if parser.parse(line) is some(scan) { add_row(edit out, scan) }
+  if parser.parse("{line}\n") is some(scan) { add_row(edit out, scan) }
   out
 }
 
 test reprinted {
-  "7,2027-01-06T08:00:00Z,6.50,100" => "7,2027-01-06T08:00:00.000Z,6.5,100\n"
+  "7,2027-01-06T08:00:00Z,6.50,100"        => "7,2027-01-06T08:00:00.000Z,6.5,100\n"
   `"007","2027-01-06 09:00:00.25+01:00",-1,1e2` => "7,2027-01-06T08:00:00.250Z,-1,100\n"
   "0,0000-01-01T00:00:00.000001000Z,0,0.000001" => "0,0000-01-01T00:00:00.000001Z,0,0.000001\n"
-  "reel,time,moisture,thickness"    => ""
-  ""                                => ""
+  "reel,time,moisture,thickness"           => ""
+  "\u{feff}reel,time,moisture,thickness\r" => ""
+  ""                                       => ""
 }
 
 test "the largest values are kept exactly" {
