@@ -151,6 +151,21 @@ test "wherever the input is cut, just the rows that arrived whole are stored" {
   })
 }
 
+test "two exports of a spreadsheet load when they're joined" {
+  export = "\u{feff}{heading}"  // Each begins with a byte-order mark.
+  with_store(() => {
+    _ = output_of("load db", export + row(7, 0, 5) + export + row(8, 0, 6))
+    expect output_of("read db") == heading + row(7, 0, 5) + row(8, 0, 6)
+  })
+}
+
+test "a line of spaces is blank" {
+  with_store(() => {
+    _ = output_of("load db", row(7, 0, 5) + "  \n" + row(8, 0, 6))
+    expect output_of("read db") == heading + row(7, 0, 5) + row(8, 0, 6)
+  })
+}
+
 test "a live feed is acknowledged as it comes, and holds no other command up" {
   with_store(() => {
     feed = start_command("load db --batch 1")
