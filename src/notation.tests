@@ -1,3 +1,5 @@
+import ./samples { Slot, key_at }
+
 fn reprinted(line: Str) -> Text {
   var parser = ScanParser.new(), out = ""
   if parser.parse("{line}\n") is some(scan) { add_row(edit out, scan) }
@@ -42,6 +44,32 @@ test "a row reads back as the scan that was printed" (reel: Reel, micros: u32, a
   var parser = ScanParser.new(), row = ""
   add_row(edit row, scan)
   expect parser.parse(row) == scan
+}
+
+type Line = header | empty | spaces | tab | scan(Slot)
+data Export { has_mark: Bool, uses_crlf: Bool, first: Line, rest: List<Line> }
+
+test "joined files give all their scans, however each was saved" (exports: [Export]) {
+  var parser = ScanParser.new()
+  for export in exports {
+    for at, line in [export.first] + export.rest {
+      var expected: Scan? = none, text = if at == 0 and export.has_mark { "\u{feff}" } else { "" }
+      match line {
+        :header => text.add("{header}\n")
+        :empty => text.add("\n")
+        :spaces => text.add("  \n")
+        :tab => text.add("\t\n")
+        :scan(slot) => {
+          scan = Scan { key: key_at(slot), moisture: 6.4, thickness: 104.5 }
+          add_row(edit text, scan)
+          expected = scan
+        }
+      }
+
+      if export.uses_crlf { text = text.replace("\n", "\r\n") }
+      expect parser.parse(text) == expected
+    }
+  }
 }
 
 test "a range includes both of its ends, and nothing beyond them" {
