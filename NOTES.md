@@ -28,8 +28,8 @@
 - Nothing is rounded. A measurement with more than six decimals is refused, and so is a time that's
   finer than a microsecond, or in a leap second. A time needs its offset or a Z, and is printed in
   UTC.
-- The columns are always in the same order. The header is optional, and it and blank lines are
-  skipped wherever they are.
+- The columns are always in the same order. The header is optional. It, blank lines, and a
+  byte-order mark that begins a line are skipped wherever they are, so files can be joined.
 - A load stops at its first bad line, after storing and acknowledging all the scans before it.
 - Each batch is stored wholly or not at all, but a load of several batches may be stored in part.
 - A write that wasn't acknowledged may still have been stored. One that was stays stored, even if the

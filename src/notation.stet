@@ -41,22 +41,22 @@ fn parse_measurement(text: Str) -> Measurement {
   Measurement.read(text) else fail Mistake.bad_measurement
 }
 
+const byte_order_mark = "\u{feff}"
+
 // Reads CSV a line at a time.
 pub unique type ScanParser { rows: csv.LineReader }
 
 pub fn ScanParser.new() -> ScanParser { ScanParser { rows: csv.line_reader(',') } }
 
 // Takes a line with its ending, and returns none for a blank one or a header. Files that were
-// joined have a header in the middle.
+// joined may have a header and a byte-order mark in the middle.
 pub fn ScanParser.parse(edit self, line: [u8]) -> Scan? {
   // What's left of a number that was cut short would pass for another number.
   if not line.ends_with("\n") { fail Mistake.unfinished_line }
-  match @rows.add_line(line) {
-    :row => {}
-    :need_input if not @rows.is_mid_row() => return none
-    :need_input | :invalid(_) => fail Mistake.bad_row
-  }
 
+  unmarked = line.strip_prefix(byte_order_mark) else line
+  if unmarked.trim().is_empty() { return none }
+  if @rows.add_line(unmarked) is not :row { fail Mistake.bad_row }
   if @rows.row == columns { return none }
   [reel, moment, moisture, thickness] = @rows.row else fail Mistake.bad_row
   Scan {
