@@ -179,6 +179,13 @@ test "a live feed is acknowledged as it comes, and holds no other command up" {
   })
 }
 
+test "a store can be read by a path that ends in a dot" {
+  with_store(() => {
+    _ = output_of("load db/.", row(7, 0, 5))
+    expect output_of("read db/.") == heading + row(7, 0, 5)
+  })
+}
+
 test "mistakes are reported, each with its exit code" {
   with_store(() => {
     expect output_of("load db", heading) == "the input has no scans\n"
