@@ -186,6 +186,18 @@ test "a store can be read by a path that ends in a dot" {
   })
 }
 
+test "every command works, however the store's path is spelled" {
+  path = each("", "./", "a/./", "a/../") + "mill" + each("", "/", "//", "/.", "/./", "/./.")
+  scenarios.run(main, autostart: false, files: [("a/notes", "")], () => {
+    _ = output_of("create {path} --run-size 1")
+    _ = output_of("load {path} --batch 1", row(7, 0, 5) + row(8, 0, 6))
+    _ = output_of("withdraw {path} 8")
+    _ = output_of("compact {path}")
+    expect output_of("status {path}").contains("1 run, 1 scan, 0 withdrawals")
+    expect output_of("read {path}") == heading + row(7, 0, 5)
+  })
+}
+
 test "mistakes are reported, each with its exit code" {
   with_store(() => {
     expect output_of("load db", heading) == "the input has no scans\n"
