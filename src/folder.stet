@@ -23,7 +23,12 @@ pub FolderError is Shown {
 
 fn writers_lock(dir: Path) -> Path { "{dir}/lock" }
 
-fn readers_lock(dir: Path) -> Path { "{dir}/" }
+// The slash keeps `io.lock` from making a file if the folder is gone. A path that ends in /. does
+// that already, and can't take a slash.
+fn readers_lock(dir: Path) -> Path {
+  with_slash: Path = "{dir}/"
+  if with_slash.is_valid() { with_slash } else { dir }
+}
 
 fn log_name(log: Extent) -> Text { "{log.number.zero_pad(6)}.wal" }
 
