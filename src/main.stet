@@ -65,6 +65,7 @@ data BadLine { number: Int, mistake: Mistake }
 // Makes a change durable, and only then says so.
 fn write_and_acknowledge(dir: Path, change: Layer, acknowledgment: Str) {
   claim before io.write_stdout(_) { store.write(dir, change) returned _ }
+  claim never uses Stdout except [io.write_stdout]
 
   store.write(dir, change)
   io.write_stdout("{acknowledgment}\n")
@@ -112,8 +113,10 @@ fn load(dir: Path, file: cli.File?, batch_size: BatchSize) {
   })
 
   loader.store_batch(dir)
-  if loader.count == 0 { io.write_stdout("the input has no scans\n") }
+  if loader.count == 0 { print_no_scans() }
 }
+
+fn print_no_scans() { io.write_stdout("the input has no scans\n") }
 
 fn print_scans(dir: Path, range: Range) {
   folder.check_has_store(dir)
@@ -146,6 +149,9 @@ fn print_status(dir: Path) {
 }
 
 fn execute(command: Command) {
+  // So nothing but `write_and_acknowledge` can say that a write is safe.
+  claim never uses Stdout except [write_and_acknowledge, print_no_scans, print_scans, print_status]
+
   match command {
     :create(dir, sizes) => store.create(dir.path(), sizes)
     :load(dir, file, options) => load(dir.path(), file, options.batch)
