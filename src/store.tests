@@ -1,3 +1,4 @@
+import file_trees
 import io
 import random
 import system { FakeDisk }
@@ -173,6 +174,16 @@ test "a full log becomes a run, and only the store's own old files are removed" 
   write("db", model.write(:load([1, 2])))
   maintain("db")
   expect io.list_names("db") == ["000002.run", "20270106.log", "7.run", "lock", "manifest"]
+}
+
+// A save only clears what an earlier save of the same name left, and this run is never saved again.
+test "a run that a killed writer was still saving is removed" {
+  unfinished = ".000009.run.a1f6d4953bacabe4.saving~"
+  expect file_trees.is_unfinished(unfinished)
+  create("db")
+  io.save("db/{unfinished}", "half of a run")
+  write("db", Layer.of_withdrawal(everything))
+  expect io.list_names("db") == ["000001.wal", "lock", "manifest"]
 }
 
 test "a slow reader keeps its runs, and a later writer removes them" {
