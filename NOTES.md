@@ -12,6 +12,14 @@
 - **May the last line of a load lack its newline?** Here it may not, though CSV allows that, since a
   row that was cut short at 104.5 would be stored as 104 or 10. The load stores the rows before it,
   and exits with 1. An input that's cut between two lines still looks complete.
+- **Should a damaged run stop new scans too?** Here it does. Once a merge that needs the run is due,
+  each load stores one batch and exits with 3, which ends a live feed. Withdrawing the run's range
+  doesn't help. A load could instead warn and go on, while level 0 grows.
+- **May a stalled read fill the disk?** Here it may. Replaced files stay while any read is under way,
+  even those that it doesn't need, until the first write or compaction after it. With a read left
+  waiting, a scattered load of three million scans took 675 MB in place of 76 MB.
+- **Do several accounts write to one store?** Here it's assumed that they don't. The file `lock` is
+  private to the account that made it, so to share a store, give the others write access to it too.
 
 ## Rules that must always hold
 1. A reading that I withdrew never comes back.
@@ -38,6 +46,10 @@
 - Only `create` makes a store, and it refuses a folder that has a manifest, runs or a log. The
   store's sizes are fixed then.
 - Every `compact` first flushes the log. A full one needs room for a second copy of the live scans.
-- Replaced files stay on the disk while any read is under way, until the next write or compaction.
+- In a store's folder, any name of six or more digits and then .run or .wal is taken as the store's
+  own. A writer removes such a file if it isn't in use, whoever put it there.
 - A read that meets a damaged file stops there with exit code 3, and what it printed before is right.
-  A compaction that meets one fails too. There's no repair, so restore the folder from a copy.
+  A compaction that meets one fails too. One that only moves a run down a level doesn't read it.
+- There's no repair, so restore the whole folder from a copy that was made while nothing was writing,
+  and then repeat the withdrawals and loads since. Never restore the manifest alone: that can bring
+  withdrawn scans back with no warning, and the next writer removes the newer runs.
