@@ -5,21 +5,9 @@
   with both ends included. There's no "these hours, on whichever reels".
 - **What does a withdrawal take?** Whole scans, with both their moisture and their thickness, even if
   only one of the two sensors was faulty. To keep the good value, load it again in a corrected scan.
-- **Is loading a faulty file again a correction?** Here it is. Whatever is loaded after a withdrawal
-  is visible, even if it has the values that were withdrawn.
-- **What is a scan?** One moisture and one thickness, for a reel's number and a time. It has no
-  profile across the sheet, so a second scan with the same reel and time replaces the first.
-- **May the last line of a load lack its newline?** Here it may not, though CSV allows that, since a
-  row that was cut short at 104.5 would be stored as 104 or 10. The load stores the rows before it,
-  and exits with 1. An input that's cut between two lines still looks complete.
 - **Should a damaged run stop new scans too?** Here it does. Once a merge that needs the run is due,
   each load stores one batch and exits with 3, which ends a live feed. Withdrawing the run's range
   doesn't help. A load could instead warn and go on, while level 0 grows.
-- **May a stalled read fill the disk?** Here it may. Replaced files stay while any read is under way,
-  even those that it doesn't need, until the first write or compaction after it. With a read left
-  waiting, a scattered load of three million scans took 675 MB in place of 76 MB.
-- **Do several accounts write to one store?** Here it's assumed that they don't. The file `lock` is
-  private to the account that made it, so to share a store, give the others write access to it too.
 
 ## Rules that must always hold
 1. A reading that I withdrew never comes back.
@@ -31,6 +19,8 @@
 7. If a file is damaged, I'm told so, and never given wrong readings.
 
 ## Other rules
+- A scan is one moisture and one thickness, for a reel's number and a time. It has no profile across
+  the sheet, so a second scan with the same reel and time replaces the first.
 - A reel is a whole number from 0 up. Measurements have no set unit or plausible range, since a faulty
   sensor's values have to be stored too.
 - Nothing is rounded. A measurement with more than six decimals is refused, and so is a time that's
@@ -39,13 +29,20 @@
 - The columns are always in the same order. The header is optional. It, blank lines, and a
   byte-order mark that begins a line are skipped wherever they are, so files can be joined.
 - A load stops at its first bad line, after storing and acknowledging all the scans before it.
+- A last line with no newline is a bad line, since a row that was cut short at 104.5 would be stored
+  as 104 or 10. An input that's cut between two lines still looks complete.
 - Each batch is stored wholly or not at all, but a load of several batches may be stored in part.
 - A write that wasn't acknowledged may still have been stored. One that was stays stored, even if the
   command then fails while it compacts.
 - Withdrawing a range that has no scans succeeds, and doesn't hide any that are loaded later.
+- Whatever is loaded after a withdrawal is visible, even if it has the values that were withdrawn.
 - Only `create` makes a store, and it refuses a folder that has a manifest, runs or a log. The
   store's sizes are fixed then.
 - Every `compact` first flushes the log. A full one needs room for a second copy of the live scans.
+- A stalled read may keep replaced files on the disk, even those that it doesn't need. They stay
+  until the first write or compaction after it ends.
+- A store has one writing account, unless its owner shares the lock. The file `lock` is private to
+  the account that made it, so to share a store, give the others write access to that too.
 - In a store's folder, any name of six or more digits and then .run or .wal is taken as the store's
   own. A writer removes such a file if it isn't in use, whoever put it there.
 - A read that meets a damaged file stops there with exit code 3, and what it printed before is right.
