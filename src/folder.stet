@@ -21,6 +21,17 @@ pub FolderError is Shown {
   }
 }
 
+// A run whose file is damaged or missing, or can't be read. Unlike the log and the manifest, a run
+// isn't needed to store a write.
+pub data DamagedRun { file: Extent, read_error: io.Error? = none }
+
+pub DamagedRun is Shown {
+  fn text(self) -> LogLine {
+    if @read_error is some(error) { return error.text() }
+    FolderError.damaged(run_name(@file)).text()
+  }
+}
+
 fn writers_lock(dir: Path) -> Path { "{dir}/lock" }
 
 // The slash keeps `io.lock` from making a file if the folder is gone. A path that ends in /. does
@@ -231,10 +242,15 @@ pub fn read_run(dir: Path, run: Run) -> Layer {
   claim if succeeds { read_extent(extent: run.file) returned _ }
   claim never uses files except [read_extent]
 
-  name = run_name(run.file)
-  layer =
-    bytes.try_decode<Layer>(read_extent(dir, name, run.file)) else fail FolderError.damaged(name)
-  if layer.span() != run.range { fail FolderError.damaged(name) }
+  contents = read_extent(dir, run_name(run.file), run.file) catch e {
+    match e {
+      FolderError(_) => fail DamagedRun { file: run.file }
+      io.Error(error) => fail DamagedRun { file: run.file, read_error: error }
+    }
+  }
+
+  layer = bytes.try_decode<Layer>(contents) else fail DamagedRun { file: run.file }
+  if layer.span() != run.range { fail DamagedRun { file: run.file } }
   layer
 }
 

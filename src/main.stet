@@ -175,6 +175,7 @@ fn main() -> u8 {
       BadLine(bad) => io.report(1, "historian: line {bad.number}: {bad.mistake.message}")
       Mistake(mistake) => io.report(2, "historian: {mistake.message}")
       folder.FolderError(problem) => io.report(3, "historian: {problem}")
+      folder.DamagedRun(problem) => io.report(3, "historian: {problem}")
       io.Error(problem) => io.report(3, "historian: {problem}")
     }
   }

@@ -3,7 +3,7 @@ import io
 import random
 import system { FakeDisk }
 import ./keys { everything }
-import ./manifest { Run }
+import ./manifest { Extent, Run }
 import ./samples { Model, Stretch, Write }
 
 with Fs, Disk, FileInfo, FileControl = FakeDisk.new()
@@ -142,7 +142,10 @@ test "a run that reaches outside its listed range is refused" {
   var manifest = folder.read_manifest("db")
   manifest.runs = [Run { ..manifest.runs[0], range: Stretch { a: 1, b: 1 }.range() }]
   folder.save_manifest("db", manifest)
-  expect scans_in(everything) fails folder.FolderError.damaged("000002.run")
+  expect scans_in(everything) fails folder.DamagedRun {
+    file: Extent { number: 2, .. },
+    read_error: none,
+  }
 }
 
 test "a manifest that would give out a live file's number is refused" {
