@@ -1,8 +1,14 @@
 // These tests go on using a store after one of its runs is damaged, and then put that run back.
-import server/scenarios { CommandResult, run_command, write_file }
+import bytes
+import random
+import server/scenarios {
+  CommandResult, main_host, read_file_bytes, remove_file, run_command, write_file,
+}
 import ./commands { heading, output_of, row }
 import ./main
+import ./manifest { Manifest, Run }
 import ./notation
+import ./planning
 
 with scenarios
 
@@ -79,5 +85,118 @@ test "scans are loaded, withdrawn, corrected and read past a damaged run" {
       """
     expect run_command("read mill 7")
       == CommandResult { exit_code: 3, stdout: heading, stderr: warning }
+  })
+}
+
+fn saved_manifest() -> Manifest {
+  saved = read_file_bytes("mill/manifest") else panic("there's a store")
+  bytes.try_decode<Manifest>(saved[4..]) else panic("only runs are damaged")
+}
+
+fn is_caught_up() -> Bool {
+  manifest = saved_manifest()
+  planning.next_due(manifest.runs, manifest.sizes) is none
+}
+
+type Harm = changed | cut | removed | unreadable
+
+// A run that was damaged, and a good copy of its file.
+type Casualty { run: Run, name: Text, good_copy: List<u8> }
+
+fn damage(run: Run, harm: Harm) -> Casualty {
+  name = "{run.file.number.zero_pad(6)}.run"
+  good_copy = read_file_bytes("mill/{name}") else panic("the run is listed")
+  last = good_copy.size - 1
+  match harm {
+    :changed => write_file("mill/{name}", concat([good_copy[..last], [good_copy[last] ^ 1]]))
+    :cut => write_file("mill/{name}", good_copy[..last])
+    :removed => remove_file("mill/{name}")
+    :unreadable => main_host().edit_disk((edit disk) => disk.denied.push("/here/mill/{name}"))
+  }
+
+  Casualty { run, name, good_copy }
+}
+
+fn put_back(casualty: Casualty) {
+  main_host().edit_disk((edit disk) => disk.denied.clear())
+  write_file("mill/{casualty.name}", casualty.good_copy)
+}
+
+const reel_count = 8
+
+// Runs random commands. `reels` is a plain model of the store, with a row or "" for each minute.
+type Engineer {
+  rng: random.Rng,
+  reels: List<List<Text>> = List.filled(reel_count, List.filled(3, Text(""))),
+  loaded: Int = 0,
+}
+
+fn Engineer.load(edit self) -> CommandResult {
+  (first_reel, count, batch) = (@rng.below(reel_count - 1), 1 + @rng.below(8), 1 + @rng.below(2))
+  var input = "", acknowledgments = ""
+  for line in 1..=count {
+    (reel, minute) = (first_reel + @rng.below(2), @rng.below(3))
+    @loaded += 1
+    @reels[reel][minute] = row(reel, minute, @loaded)
+    input.add(@reels[reel][minute])
+    if line % batch == 0 or line == count {
+      acknowledgments.add("stored {line.with_noun("scan", "scans")}, through line {line}\n")
+    }
+  }
+
+  ended = run_command("load mill --batch {batch}", input: input)
+  expect ended.stdout == acknowledgments
+  ended
+}
+
+fn Engineer.work(edit self) -> CommandResult {
+  match @rng.below(6) {
+    0 => run_command("compact mill" + ["", " --level 0", " --level 1"][@rng.below(3)])
+    1 => {
+      reel = @rng.below(reel_count)
+      @reels[reel] = ["", "", ""]
+      ended = run_command("withdraw mill {reel}")
+      expect ended.stdout == "withdrawn\n"
+      ended
+    }
+    else => @load()
+  }
+}
+
+// A command names a damaged file at most once, and says nothing else. It only leaves a merge undone
+// if it has named one.
+fn expect_told(ended: CommandResult, casualties: [Casualty]) {
+  named = casualties.count(casualty => ended.stderr.contains(casualty.name))
+  expect ended.stderr.lines().size == named
+  expect ended.exit_code == if named == 0 { 0 } else { 3 }
+  expect named > 0 or is_caught_up()
+}
+
+test "whichever runs are damaged, and however, no scan is lost and none comes back" {
+  set_time_limit(300s)
+  harm = each(Harm.all)
+  var engineer = Engineer { rng: random.new(u64(Int(harm) * 100 + each(0..6))) }
+  scenarios.run(main.main, autostart: false, () => {
+    _ = output_of("create mill --run-size 2 --growth 2")
+    for _ in 0..8 { expect_told(engineer.work(), []) }
+
+    var runs = copy saved_manifest().runs[..]
+    engineer.rng.shuffle(edit runs)
+    casualties = runs.first_items(1 + engineer.rng.below(3)).map(run => damage(run, harm))
+    for _ in 0..12 { expect_told(engineer.work(), casualties) }
+
+    for reel, rows in engineer.reels {
+      range = notation.parse_range("{reel}", none)
+      if casualties.any(casualty => casualty.run.range.overlaps(range)) {
+        expect run_command("read mill {reel}").exit_code == 3
+      } else {
+        expect output_of("read mill {reel}") == heading + rows.join("")
+      }
+    }
+
+    for casualty in casualties { put_back(casualty) }
+    expect output_of("read mill") == heading + engineer.reels.join([]).join("")
+    expect_told(engineer.work(), [])
+    expect output_of("read mill") == heading + engineer.reels.join([]).join("")
   })
 }

@@ -97,6 +97,9 @@ fn each_line_with_ending<E>(file: cli.File?, handle: fn([u8]) fails E) {
 
 // Stops at the first bad line, after storing all that came before it.
 fn load(dir: Path, file: cli.File?, batch_size: BatchSize) {
+  // The sheet can't be scanned twice, so no run is worth losing the rest of the input for.
+  claim never fails folder.DamagedRun { .. }
+
   folder.check_has_store(dir)
   var parser = ScanParser.new(), loader = Loader {}, number = 0
   each_line_with_ending(file, line => {
