@@ -111,7 +111,7 @@ fn damage(run: Run, harm: Harm) -> Casualty {
     :changed => write_file("mill/{name}", concat([good_copy[..last], [good_copy[last] ^ 1]]))
     :cut => write_file("mill/{name}", good_copy[..last])
     :removed => remove_file("mill/{name}")
-    :unreadable => main_host().edit_disk((edit disk) => disk.denied.push("/here/mill/{name}"))
+    :unreadable => main_host().edit_disk((edit disk) => disk.denied.push("mill/{name}"))
   }
 
   Casualty { run, name, good_copy }

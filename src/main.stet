@@ -7,7 +7,7 @@ import ./compaction
 import ./folder
 import ./keys { Range, everything }
 import ./layer { Layer, Scan }
-import ./manifest { Sizes }
+import ./manifest { Extent, Sizes }
 import ./notation { Mistake, ScanParser }
 import ./store
 
@@ -62,6 +62,9 @@ Compact is cli.Cli
 
 data BadLine { number: Int, mistake: Mistake }
 
+// A load stored all its input, but met damaged runs on the way, which it has already reported.
+data LoadedPastDamage {}
+
 // Makes a change durable, and only then says so.
 fn write_and_acknowledge(dir: Path, change: Layer, acknowledgment: Str) {
   claim before io.write_stdout(_) { store.write(dir, change) returned _ }
@@ -69,16 +72,34 @@ fn write_and_acknowledge(dir: Path, change: Layer, acknowledgment: Str) {
 
   store.write(dir, change)
   io.write_stdout("{acknowledgment}\n")
-  store.maintain(dir)
 }
 
 // A load in progress. `count` includes the scans in `batch`, and `last_line` is the latest one's.
-type Loader { batch: List<Scan> = [], count: Int = 0, last_line: Int = 0 }
+type Loader {
+  batch: List<Scan> = [],
+  count: Int = 0,
+  last_line: Int = 0,
+  damaged: List<Extent> = [],  // The runs that it has reported, and doesn't try to merge again.
+}
+
+// Does all the upkeep that's due and doesn't need a damaged run.
+fn Loader.maintain(edit self, dir: Path) {
+  loop {
+    store.maintain(dir, @damaged) catch folder.DamagedRun(run) {
+      Log.line("historian: {run}")
+      @damaged.push(run.file)
+      continue
+    }
+
+    return
+  }
+}
 
 fn Loader.store_batch(edit self, dir: Path) {
   if @batch.is_empty() { return }
   acknowledgment = "stored {@count.with_noun("scan", "scans")}, through line {@last_line}"
   write_and_acknowledge(dir, Layer.of_scans(@batch), acknowledgment)
+  @maintain(dir)
   @batch.clear()
 }
 
@@ -96,10 +117,9 @@ fn each_line_with_ending<E>(file: cli.File?, handle: fn([u8]) fails E) {
 }
 
 // Stops at the first bad line, after storing all that came before it.
-fn load(dir: Path, file: cli.File?, batch_size: BatchSize) {
-  // The sheet can't be scanned twice, so no run is worth losing the rest of the input for.
-  claim never fails folder.DamagedRun { .. }
-
+// The sheet can't be scanned twice, so `folder.DamagedRun` must never be among these failures.
+fn load(dir: Path, file: cli.File?, batch_size: BatchSize)
+    fails BadLine | LoadedPastDamage | folder.FolderError | io.Error {
   folder.check_has_store(dir)
   var parser = ScanParser.new(), loader = Loader {}, number = 0
   each_line_with_ending(file, line => {
@@ -117,6 +137,7 @@ fn load(dir: Path, file: cli.File?, batch_size: BatchSize) {
 
   loader.store_batch(dir)
   if loader.count == 0 { print_no_scans() }
+  if not loader.damaged.is_empty() { fail LoadedPastDamage {} }
 }
 
 fn print_no_scans() { io.write_stdout("the input has no scans\n") }
@@ -165,6 +186,7 @@ fn execute(command: Command) {
     :withdraw(dir, from, to) => {
       withdrawal = Layer.of_withdrawal(notation.parse_range(from, to))
       write_and_acknowledge(dir.path(), withdrawal, "withdrawn")
+      store.maintain(dir.path())
     }
     :compact(dir, options) => store.compact(dir.path(), options.level)
     :status(dir) => print_status(dir.path())
@@ -176,6 +198,7 @@ fn main() -> u8 {
   execute(command) catch e {
     return match e {
       BadLine(bad) => io.report(1, "historian: line {bad.number}: {bad.mistake.message}")
+      LoadedPastDamage(_) => 3
       Mistake(mistake) => io.report(2, "historian: {mistake.message}")
       folder.FolderError(problem) => io.report(3, "historian: {problem}")
       folder.DamagedRun(problem) => io.report(3, "historian: {problem}")

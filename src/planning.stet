@@ -4,7 +4,7 @@ part proofs/planning
 import ./contents { Contents }
 import ./keys { Key, Range }
 import ./layer { Entry }
-import ./manifest { Run, Runs, Sizes }
+import ./manifest { Extent, Run, Runs, Sizes }
 import ./range_set { covers }
 
 // A read looks at every run of level 0, so they're merged down once there are this many.
@@ -70,19 +70,28 @@ fn is_overfull(runs: Runs, level: Size, sizes: Sizes) -> Bool {
   runs.sum(run => if run.level == level { run.scan_count + run.withdrawal_count } else { 0 }) > room
 }
 
+pub fn Plan.takes_any(self, runs: [Run], files: [Extent]) -> Bool {
+  runs.any(run => @takes(run) and files.has(run.file))
+}
+
 // Returns the compaction that's due, if any. An overfull level gives up the run that was written
-// longest ago, which usually has reels that are finished.
-pub fn next_due(runs: Runs, sizes: Sizes) -> Plan? {
-  claim if result is some(plan) { plan.keeps_order(runs) }
+// longest ago, which usually has reels that are finished. A compaction that would take one of the
+// `damaged` runs is put off, and the other levels go on without it.
+pub fn next_due(runs: Runs, sizes: Sizes, damaged: [Extent] = []) -> Plan? {
+  claim if result is some(plan) { plan.keeps_order(runs) and not plan.takes_any(runs, damaged) }
 
   proof all_pairs_in_order(runs, runs.size)
 
-  if runs.count(run => run.level == 0) >= max_top_runs { return whole_level(runs, 0) }
+  if runs.count(run => run.level == 0) >= max_top_runs and whole_level(runs, 0) is some(plan) {
+    if not plan.takes_any(runs, damaged) { return plan }
+  }
+
   for level in 1..=(try runs.first()).level {
     if not is_overfull(runs, level, sizes) { continue }
     oldest = runs.filter(run => run.level == level).min_by(run => run.file.number)
       else panic("an overfull level has runs")
-    return Plan { source: level, target: level + 1, range: oldest.range }
+    plan = Plan { source: level, target: level + 1, range: oldest.range }
+    if not plan.takes_any(runs, damaged) { return plan }
   }
 
   none

@@ -40,3 +40,19 @@ test "an overfull level gives up its oldest run" {
 }
 
 test "a very deep level is never overfull" { expect next_due([run(1, 80, 0, 11)], sizes) is none }
+
+test "a merge that takes a damaged run is put off, and the other levels go on" {
+  runs: Runs = [
+    run(1, 2, 0, 8),
+    run(2, 1, 0, 4),
+    run(3, 0, 9, 9),
+    run(4, 0, 10, 10),
+    run(5, 0, 11, 11),
+    run(6, 0, 11, 11),
+  ]
+  (at_2, at_1, at_0) = (runs[0].file, runs[1].file, runs[2].file)
+  expect numbers_taken(next_due(runs, sizes, [at_2, at_1]), runs) == [3, 4, 5, 6]
+  expect numbers_taken(next_due(runs, sizes, [at_0]), runs) == [1, 2]
+  expect numbers_taken(next_due(runs, sizes, [at_0, at_1]), runs) == [1]
+  expect next_due(runs, sizes, [at_0, at_2]) is none
+}

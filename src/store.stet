@@ -115,11 +115,11 @@ fn rearrange<E>(dir: Path, work: fn(edit Manifest) fails E) {
   folder.remove_unused_files(dir)
 }
 
-fn run_due_compactions(dir: Path, edit manifest: Manifest) {
+fn run_due_compactions(dir: Path, edit manifest: Manifest, damaged: [Extent] = []) {
   proved require manifest.is_well_numbered()
   claim before folder.save_manifest(_, saved) { only_rearranges(saved, old manifest) }
 
-  while planning.next_due(manifest.runs, manifest.sizes) is some(plan) {
+  while planning.next_due(manifest.runs, manifest.sizes, damaged) is some(plan) {
     invariant manifest.is_well_numbered() and only_rearranges(manifest, old manifest)
 
     compaction.carry_out(dir, edit manifest, plan)
@@ -127,15 +127,15 @@ fn run_due_compactions(dir: Path, edit manifest: Manifest) {
 }
 
 // Flushes the log if it's full, and compacts the levels that are. Call this after a write, once
-// that has been acknowledged.
-pub fn maintain(dir: Path) {
+// that has been acknowledged. Merges that need one of the `damaged` runs are left for later.
+pub fn maintain(dir: Path, damaged: [Extent] = []) {
   claim before folder.save_manifest(_, saved) {
     any folder.read_manifest returned was { only_rearranges(saved, was) }
   }
 
   rearrange(dir, (edit manifest) => {
     if manifest.logged_entries >= manifest.sizes.run_size { flush(dir, edit manifest) }
-    run_due_compactions(dir, edit manifest)
+    run_due_compactions(dir, edit manifest, damaged)
   })
 }
 
