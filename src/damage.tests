@@ -1,8 +1,10 @@
 // These tests go on using a store after one of its runs is damaged, and then put that run back.
 import bytes
 import random
+import tasks
 import server/scenarios {
-  CommandResult, main_host, read_file_bytes, remove_file, run_command, write_file,
+  CommandResult, becomes_true, check_all_or_nothing, main_host, read_file_bytes, remove_file,
+  run_command, set_disk_fault, start_command, write_file,
 }
 import ./commands { heading, output_of, row }
 import ./main
@@ -120,6 +122,121 @@ fn damage(run: Run, harm: Harm) -> Casualty {
 fn put_back(casualty: Casualty) {
   main_host().edit_disk((edit disk) => disk.denied.clear())
   write_file("mill/{casualty.name}", casualty.good_copy)
+}
+
+// Reel 2 is at level 2, in a run that's damaged. Its withdrawal and a correction are at level 1,
+// which is overfull, so the next write sets off a merge that meets the damage.
+fn with_backlog(scene: fn(Casualty)) {
+  scenarios.run(main.main, autostart: false, files: [("new.csv", row(9, 0, 8))], () => {
+    _ = output_of("create mill --run-size 2 --growth 2")
+    _ = output_of("load mill", row(1, 0, 5) + row(2, 0, 99) + row(2, 1, 99))
+    for level in 0..2 { _ = output_of("compact mill --level {level}") }
+    casualty = damage(saved_manifest().runs[0], :changed)
+    _ = output_of("withdraw mill 2")
+    expect run_command("load mill --batch 1", input: row(2, 1, 6) + rows_of(3, 6)).exit_code == 3
+    scene(casualty)
+  })
+}
+
+fn rows_of(reel: Int, count: Size) -> Text {
+  List.filled_by(count, minute => row(reel, minute, 7)).join("")
+}
+
+const backlog = heading + row(1, 0, 5) + row(2, 1, 6) + rows_of(3, 6)
+
+test "once the run is put back, the next load, withdrawal or compaction catches up" {
+  command = each("load mill new.csv", "withdraw mill 9", "compact mill", "compact mill --level 0")
+  with_backlog(casualty => {
+    expect run_command(command).exit_code == 3 and not is_caught_up()
+    put_back(casualty)
+    _ = output_of(command)
+    expect is_caught_up() and read_file_bytes("mill/{casualty.name}") is none
+    expect output_of("read mill 1 8") == backlog
+  })
+}
+
+test "a live feed is told at once, goes on, and merges again after the remedy" {
+  with_backlog(casualty => {
+    feed = start_command("load mill --batch 1")
+    feed.type_text(row(4, 0, 7))
+    expect becomes_true(1s, () => feed.stderr() == warning)
+    feed.type_text(rows_of(5, 10))
+    expect becomes_true(5s, () => feed.stdout().ends_with("through line 11\n"))
+
+    put_back(casualty)
+    _ = output_of("compact mill")
+    feed.type_text(rows_of(6, 20))
+    feed.close_input()
+    expect feed.wait_for_exit(10s) == 3 and feed.stderr() == warning and is_caught_up()
+    expect output_of("read mill") == backlog + row(4, 0, 7) + rows_of(5, 10) + rows_of(6, 20)
+  })
+}
+
+test "a load names each damaged run that its merges meet, once" {
+  with_backlog(_ => {
+    _ = run_command("load mill", input: rows_of(4, 2))
+    newest = saved_manifest().runs.last() else panic("the log was flushed")
+    second = damage(newest, :removed)
+    ended = run_command("load mill --batch 1", input: rows_of(5, 20))
+    expect ended.exit_code == 3 and ended.stdout.lines().size == 20
+    expect ended.stderr == warning + warning.replace("000002.run", second.name)
+  })
+}
+
+test "a damaged log or manifest, or a full disk, still stops a load that has met a damaged run" {
+  trouble = each("log", "manifest", "disk")
+  with_backlog(_ => {
+    feed = start_command("load mill --batch 1")
+    feed.type_text(row(4, 0, 7))
+    expect becomes_true(1s, () => feed.stderr() == warning)
+    match trouble {
+      "log" => write_file("mill/{saved_manifest().log.number.zero_pad(6)}.wal", "damaged")
+      "manifest" => write_file("mill/manifest", "damaged")
+      else => set_disk_fault(:full)
+    }
+
+    feed.type_text(rows_of(5, 3))
+    expect feed.wait_for_exit(5s) == 3 and feed.stderr().lines().size == 2
+    expect feed.stdout() == "stored 1 scan, through line 1\n"
+  })
+}
+
+test "whatever else fails in a load past a damaged run, all that it acknowledged is kept" {
+  set_time_limit(300s)
+  with_backlog(casualty => {
+    load = simulate(() => run_command("load mill --batch 1", input: rows_of(4, 2)))
+    put_back(casualty)
+    _ = output_of("load mill new.csv")
+    expect output_of("read mill").starts_with(backlog + rows_of(4, load.stdout.lines().size))
+  })
+}
+
+test "catching up changes nothing that's read, wherever it's cut short" {
+  set_time_limit(300s)
+  with_backlog(casualty => {
+    put_back(casualty)
+    check_all_or_nothing("withdraw mill 1", reads: ["read mill"])
+  })
+}
+
+test "commands at once past a damaged run lose none of each other's work" {
+  set_time_limit(300s)
+  with_backlog(casualty => {
+    commands = [
+      ("load mill --batch 1", rows_of(4, 5)),
+      ("load mill --batch 2", rows_of(5, 5)),
+      ("withdraw mill 1", Text("")),
+      ("compact mill", Text("")),
+    ]
+    ended = simulate(only: [], () => {
+      tasks.map(commands, ((command, input)) => run_command(command, input: input))
+    })
+
+    expect ended.all(command => command.exit_code == 3 and command.stderr == warning)
+    put_back(casualty)
+    expect output_of("read mill")
+      == backlog.replace(row(1, 0, 5), "") + rows_of(4, 5) + rows_of(5, 5)
+  })
 }
 
 const reel_count = 8
