@@ -114,6 +114,10 @@ fn write_outputs(dir: Path, edit manifest: Manifest, plan: Plan) -> List<Run> {
   // A lone run goes down a level without being rewritten, unless it has withdrawals to discard.
   if inputs is [only] and only.withdrawal_count == 0 { return [Run { ..only, level: plan.target }] }
 
+  // Every load tries a merge that was put off, and it mustn't spend much time, memory or disk on
+  // one that's bound to fail.
+  for run in inputs { folder.check_run(dir, run) }
+
   below = plan.ranges_below(manifest.runs)
   var output = Output { level: plan.target }, merge = Merge.new(inputs, span)
   while not merge.is_done() {

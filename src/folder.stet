@@ -237,18 +237,24 @@ pub fn append_to_log(dir: Path, log: Extent, layer: Layer) -> Extent {
   Extent { ..log, size: log.size + record.size, checksum: crc.crc32c(log.checksum, record) }
 }
 
+fn read_run_bytes(dir: Path, file: Extent) -> List<u8> {
+  read_extent(dir, run_name(file), file) catch e {
+    match e {
+      FolderError(_) => fail DamagedRun { file }
+      io.Error(error) => fail DamagedRun { file, read_error: error }
+    }
+  }
+}
+
+// Fails if the run's file doesn't match its checksum. This is far quicker than decoding it.
+pub fn check_run(dir: Path, run: Run) { _ = read_run_bytes(dir, run.file) }
+
 pub fn read_run(dir: Path, run: Run) -> Layer {
   claim if succeeds { result.lies_in(run.range) }
   claim if succeeds { read_extent(extent: run.file) returned _ }
   claim never uses files except [read_extent]
 
-  contents = read_extent(dir, run_name(run.file), run.file) catch e {
-    match e {
-      FolderError(_) => fail DamagedRun { file: run.file }
-      io.Error(error) => fail DamagedRun { file: run.file, read_error: error }
-    }
-  }
-
+  contents = read_run_bytes(dir, run.file)
   layer = bytes.try_decode<Layer>(contents) else fail DamagedRun { file: run.file }
   if layer.span() != run.range { fail DamagedRun { file: run.file } }
   layer

@@ -112,6 +112,16 @@ test "a compaction that fills the disk gives the room back" {
   expect scans_in(everything) == model.read()
 }
 
+test "a merge finds a damaged run before it writes anything" {
+  create("db", Sizes { run_size: 2 })
+  var model = Model.new()
+  for slot in 0..6 by 2 { take_step(edit model, :change(:load([slot, slot + 1]))) }
+  last = runs()[2].file
+  io.remove("db/{last.number.zero_pad(6)}.run")
+  Fs.free_bytes = 0
+  expect compact("db") fails folder.DamagedRun(damaged) and damaged.file == last
+}
+
 test "a torn end of the log is ignored, and then written over" {
   create("db")
   var model = Model.new()
