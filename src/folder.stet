@@ -247,9 +247,9 @@ fn read_run_bytes(dir: Path, file: Extent) -> List<u8> {
 }
 
 // Fails if the run's file doesn't match its checksum. This is far quicker than decoding it.
-pub fn check_run(dir: Path, run: Run) { _ = read_run_bytes(dir, run.file) }
+pub fn check_run(dir: Path, run: Run) fails DamagedRun { _ = read_run_bytes(dir, run.file) }
 
-pub fn read_run(dir: Path, run: Run) -> Layer {
+pub fn read_run(dir: Path, run: Run) -> Layer fails DamagedRun {
   claim if succeeds { result.lies_in(run.range) }
   claim if succeeds { read_extent(extent: run.file) returned _ }
   claim never uses files except [read_extent]

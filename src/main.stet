@@ -84,6 +84,9 @@ type Loader {
 
 // Does all the upkeep that's due and doesn't need a damaged run.
 fn Loader.maintain(edit self, dir: Path) {
+  // A damaged run is never passed over in silence.
+  claim after store.maintain(_, _) failed folder.DamagedRun(_) { Log.line called }
+
   loop {
     store.maintain(dir, @damaged) catch folder.DamagedRun(run) {
       Log.line("historian: {run}")

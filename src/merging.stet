@@ -43,6 +43,10 @@ pub spec fn Merge.is_from(self, contents: Contents) -> Bool {
 // Returns the next window, and the layer that the runs make there.
 pub fn Merge.next(edit self, dir: Path) -> (Range, Layer) {
   require not @is_done()
+  claim before folder.read_run_bytes(_, file) {
+    any run in old @runs { run.file == file }
+  }
+
   claim @runs == old @runs and @end == old @end
   claim if succeeds { result.0.start == old @start and result.0.end == @start }
   claim every contents: Contents {

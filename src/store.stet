@@ -118,6 +118,7 @@ fn rearrange<E>(dir: Path, work: fn(edit Manifest) fails E) {
 fn run_due_compactions(dir: Path, edit manifest: Manifest, damaged: [Extent] = []) {
   proved require manifest.is_well_numbered()
   claim before folder.save_manifest(_, saved) { only_rearranges(saved, old manifest) }
+  claim before folder.read_run_bytes(_, file) { not damaged.has(file) }
 
   while planning.next_due(manifest.runs, manifest.sizes, damaged) is some(plan) {
     invariant manifest.is_well_numbered() and only_rearranges(manifest, old manifest)
@@ -132,6 +133,9 @@ pub fn maintain(dir: Path, damaged: [Extent] = []) {
   claim before folder.save_manifest(_, saved) {
     any folder.read_manifest returned was { only_rearranges(saved, was) }
   }
+
+  // A run that's known to be damaged is never tried again.
+  claim before folder.read_run_bytes(_, file) { not damaged.has(file) }
 
   rearrange(dir, (edit manifest) => {
     if manifest.logged_entries >= manifest.sizes.run_size { flush(dir, edit manifest) }
