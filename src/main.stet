@@ -123,6 +123,8 @@ fn each_line_with_ending<E>(file: cli.File?, handle: fn([u8]) fails E) {
 // The sheet can't be scanned twice, so `folder.DamagedRun` must never be among these failures.
 fn load(dir: Path, file: cli.File?, batch_size: BatchSize)
     fails BadLine | LoadedPastDamage | folder.FolderError | io.Error {
+  claim never uses store.maintain except [Loader.maintain]
+
   folder.check_has_store(dir)
   var parser = ScanParser.new(), loader = Loader {}, number = 0
   each_line_with_ending(file, line => {

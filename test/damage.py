@@ -1,5 +1,5 @@
 #!/usr/bin/env python3
-"""Loads millions of scans past a damaged run, with the default sizes, and then puts the run back."""
+"""Loads millions of scans past a damaged run, at the default sizes, and puts the run back."""
 import collections
 import filecmp
 import os
