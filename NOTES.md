@@ -15,8 +15,8 @@
 6. Commands that run at the same time don't lose or mix up each other's work.
 7. If a file is damaged, I'm told so, and never given wrong readings.
 8. A damaged run never stops me from storing new scans, and I'm told of it when a merge meets it.
-9. Once I put that file back, every acknowledged scan is there, unless I replaced or withdrew it, and
-   no withdrawn reading has come back.
+9. Once I put that file back, every acknowledged scan is there, unless I replaced or withdrew it,
+   and no withdrawn reading has come back.
 
 ## Other rules
 - A scan is one moisture and one thickness, for a reel's number and a time. It has no profile across
@@ -45,20 +45,20 @@
   the account that made it, so to share a store, give the others write access to that too.
 - In a store's folder, any name of six or more digits and then .run or .wal is taken as the store's
   own. A writer removes such a file if it isn't in use, whoever put it there.
-- A read that meets a damaged file stops there with exit code 3, and what it printed before is right.
-  It needs each run whose range overlaps its own, even where the scans were withdrawn.
+- A read that meets a damaged file stops there with exit code 3, and what it printed before is
+  right. It needs each run whose range overlaps its own, even where the scans were withdrawn.
 - A `compact` that meets a damaged file fails with 3. So does a withdrawal, after it has printed
   `withdrawn`. A merge that only moves a run down a level doesn't read it.
 - When a load's merge meets a damaged run, the load names the file at once on standard error, once
-  for each file. It stores all its input, does the merges that don't need that run, and exits with 3.
-  If a bad line stops it, both are reported, and the exit code is 1.
+  for each file. It stores all its input, does the merges that don't need that run, and exits with
+  3. If a bad line stops it, both are reported, and the exit code is 1.
 - A run that's missing or can't be read, as on a bad sector, counts as damaged. A damaged log or
   manifest, or a full disk, stops a load.
 - To mend a damaged run, put back a good copy of that one file. A run never changes, so an old copy
   will do. Until then the run stays in the store, and so does whatever hides its scans. The next
-  withdrawal, compaction or load of any scans catches up on the merges. A load that has already named
-  the file doesn't try it again, so beside a live feed, run `compact`.
-- Only if there's no such copy, or the log or the manifest is damaged, restore the whole folder from a
-  copy that was made while nothing was writing. That loses everything newer than the copy, so repeat
-  the withdrawals and loads since. Never restore the manifest alone: that can bring withdrawn scans
-  back with no warning, and the next writer removes the newer runs.
+  withdrawal, compaction or load of any scans catches up on the merges. A load that has already
+  named the file doesn't try it again, so beside a live feed, run `compact`.
+- Only if there's no such copy, or the log or the manifest is damaged, restore the whole folder from
+  a copy that was made while nothing was writing. That loses everything newer than the copy, so
+  repeat the withdrawals and loads since. Never restore the manifest alone: that can bring withdrawn
+  scans back with no warning, and the next writer removes the newer runs.
