@@ -50,8 +50,8 @@
 - A `compact` that meets a damaged file fails with 3. So does a withdrawal, after it has printed
   `withdrawn`. A merge that only moves a run down a level doesn't read it.
 - When a load's merge meets a damaged run, the load names the file at once on standard error, once
-  for each file. It stores all its input, does the merges that don't need that run, and exits with
-  3. If a bad line stops it, both are reported, and the exit code is 1.
+  for each file. It stores all its input, does the merges that don't need that run, and exits
+  with 3. If a bad line stops it, both are reported, and the exit code is 1.
 - A run that's missing or can't be read, as on a bad sector, counts as damaged. A damaged log or
   manifest, or a full disk, stops a load.
 - To mend a damaged run, put back a good copy of that one file. A run never changes, so an old copy
