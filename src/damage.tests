@@ -232,7 +232,12 @@ test "commands at once past a damaged run lose none of each other's work" {
       tasks.map(commands, ((command, input)) => run_command(command, input: input))
     })
 
-    expect ended.all(command => command.exit_code == 3 and command.stderr == warning)
+    for command in ended {
+      // `io.lock` adds a notice of its own if a writer waits long for its turn.
+      said = command.stderr.lines().filter(line => not line.starts_with("waiting for the lock on"))
+      expect command.exit_code == 3 and said == warning.lines()
+    }
+
     put_back(casualty)
     expect output_of("read mill")
       == backlog.replace(row(1, 0, 5), "") + rows_of(4, 5) + rows_of(5, 5)
