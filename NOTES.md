@@ -1,26 +1,30 @@
 # Notes
 
 ## Open questions about the spec
-- **What is a range?** Here it's a stretch of the store's order, from one reel and time to another,
-  with both ends included. There's no "these hours, on whichever reels".
-- **What does a withdrawal take?** Whole scans, with both their moisture and their thickness, even if
-  only one of the two sensors was faulty. To keep the good value, load it again in a corrected scan.
+None.
 
 ## Rules that must always hold
 1. A reading that I withdrew never comes back.
 2. A corrected scan that I load after a withdrawal stays visible.
 3. Whenever the process is killed, I lose no scan and no withdrawal that was acknowledged.
-4. A read gives me the latest scan for each reel and time in my range, once each and in order.
+4. A read gives me the latest of each measurement for each reel and time in my range and hours, in
+   one row each and in order.
 5. Compaction never changes what I read.
 6. Commands that run at the same time don't lose or mix up each other's work.
 7. If a file is damaged, I'm told so, and never given wrong readings.
 8. A damaged run never stops me from storing new scans, and I'm told of it when a merge meets it.
 9. Once I put that file back, every acknowledged scan is there, unless I replaced or withdrew it,
    and no withdrawn reading has come back.
+10. A withdrawal takes just the readings that it names, for good, and a damaged run never stops me
+    from making it.
+11. Loading or withdrawing one measurement never changes, loses or brings back the other.
 
 ## Other rules
-- A scan is one moisture and one thickness, for a reel's number and a time. It has no profile across
-  the sheet, so a second scan with the same reel and time replaces the first.
+- A scan is a moisture, a thickness or both, for a reel's number and a time. It has no profile across
+  the sheet, so for each reel, time and measurement the latest value wins, within a batch too.
+- A row with an empty cell leaves that measurement as it stands, whether stored or withdrawn, and
+  counts as one scan. A row with both measurements empty is a bad line.
+- A read prints an empty cell for a measurement that a scan lacks. A scan that has lost both is gone.
 - A reel is a whole number from 0 up. Measurements have no set unit or plausible range, since a faulty
   sensor's values have to be stored too.
 - Nothing is rounded. A measurement with more than six decimals is refused, and so is a time that's
@@ -34,11 +38,19 @@
 - Each batch is stored wholly or not at all, but a load of several batches may be stored in part.
 - A write that wasn't acknowledged may still have been stored. One that was stays stored, even if the
   command then fails while it compacts.
-- Withdrawing a range that has no scans succeeds, and doesn't hide any that are loaded later.
+- A range is a stretch of the store's order, from one reel and time to another. Hours are a stretch
+  of time, on whichever reels. Given both, a scan has to be in both.
+- A withdrawal needs FROM, or else both `--since` and `--until`. One that has neither, a bad time,
+  `--since` later than `--until`, and an unknown word after `--only` each exit with 2, print nothing
+  on standard output and change nothing.
+- A withdrawal is stored wholly or not at all, on all its reels.
+- Withdrawing a range or hours that have no scans succeeds. No withdrawal hides what's loaded later,
+  even within its hours.
 - Whatever is loaded after a withdrawal is visible, even if it has the values that were withdrawn.
 - Only `create` makes a store, and it refuses a folder that has a manifest, runs or a log. The
   store's sizes are fixed then.
 - Every `compact` first flushes the log. A full one needs room for a second copy of the live scans.
+  It leaves no withdrawal and no hidden reading, so `status` then counts a scan for each row.
 - A stalled read may keep replaced files on the disk, even those that it doesn't need. They stay
   until the first write or compaction after it ends.
 - A store has one writing account, unless its owner shares the lock. The file `lock` is private to
