@@ -1,20 +1,21 @@
 // Carries out a compaction's plan: merges its runs, and writes the result as new ones.
 import ./contents { Contents, only_rearranges }
 import ./folder { is_durable, is_free }
-import ./keys { Key, Range }
+import ./keys { Range }
 import ./layer { Entry, Layer }
 import ./manifest { Manifest, Run }
 import ./merging { Merge }
 import ./planning { Plan }
 import ./range_set { covers }
+import ./scans { Cell }
 
 // Cuts the merged data into runs. `pending` is what doesn't fill one yet.
 type Output { level: Size, pending: Layer = Layer.empty(), runs: List<Run> = [] }
   claim every run in @runs { run.level == @level }
 
-// What all that was added says of a key.
-spec fn Output.entry(self, contents: Contents, key: Key) -> Entry {
-  @pending.entry(key).over(contents.of_runs(@runs, key))
+// What all that was added says of a cell.
+spec fn Output.entry(self, contents: Contents, cell: Cell) -> Entry {
+  @pending.entry(cell).over(contents.of_runs(@runs, cell))
 }
 
 // True if every run so far was written with a number that was given out between these manifests.
@@ -33,8 +34,8 @@ fn Output.write(edit self, dir: Path, edit manifest: Manifest, layer: Layer) {
   claim is_numbered_between(old manifest, manifest)
   claim every contents: Contents {
     if succeeds and contents.matches_files() {
-      every key: Key {
-        contents.of_runs(@runs, key) == layer.entry(key).over(contents.of_runs(old @runs, key))
+      every cell: Cell {
+        contents.of_runs(@runs, cell) == layer.entry(cell).over(contents.of_runs(old @runs, cell))
       }
     }
   }
@@ -53,8 +54,8 @@ fn Output.add(edit self, dir: Path, edit manifest: Manifest, layer: Layer) {
   claim is_numbered_between(old manifest, manifest)
   claim every contents: Contents {
     if succeeds and contents.matches_files() {
-      every key: Key {
-        @entry(contents, key) == layer.entry(key).over((old self).entry(contents, key))
+      every cell: Cell {
+        @entry(contents, cell) == layer.entry(cell).over((old self).entry(contents, cell))
       }
     }
   }
@@ -71,10 +72,10 @@ fn Output.add(edit self, dir: Path, edit manifest: Manifest, layer: Layer) {
 
     invariant every contents: Contents {
       if contents.matches_files() {
-        every key: Key {
-          earlier = contents.of_runs(old @runs, key)
-          contents.of_runs(@runs, key)
-            == if key < start { joined.entry(key).over(earlier) } else { earlier }
+        every cell: Cell {
+          earlier = contents.of_runs(old @runs, cell)
+          contents.of_runs(@runs, cell)
+            == if cell.key < start { joined.entry(cell).over(earlier) } else { earlier }
         }
       }
     }
@@ -105,7 +106,7 @@ fn write_outputs(dir: Path, edit manifest: Manifest, plan: Plan) -> List<Run> {
 
   claim every contents: Contents {
     if succeeds and contents.matches_files() {
-      every key: Key { plan.is_met_by(result, old manifest.runs, contents, key) }
+      every cell: Cell { plan.is_met_by(result, old manifest.runs, contents, cell) }
     }
   }
 
@@ -128,9 +129,9 @@ fn write_outputs(dir: Path, edit manifest: Manifest, plan: Plan) -> List<Run> {
     invariant every run in output.runs { run.file.number < manifest.next_number }
     invariant every contents: Contents {
       if contents.matches_files() {
-        merge.is_from(contents) and every key: Key {
-          done = if key < merge.start { contents.of_runs(inputs, key) } else { Entry.nothing }
-          output.entry(contents, key).may_replace(done, covers(below, key))
+        merge.is_from(contents) and every cell: Cell {
+          done = if cell.key < merge.start { contents.of_runs(inputs, cell) } else { Entry.nothing }
+          output.entry(contents, cell).may_replace(done, covers(below, cell.key))
         }
       }
     }

@@ -5,9 +5,9 @@ import bytes
 import crc
 import file_changes
 import io
-import ./keys { Key }
 import ./layer { Layer, flatten, newest_entry }
 import ./manifest { Extent, Manifest, Run }
+import ./scans { Cell }
 
 pub type FolderError = no_store | already_a_store | damaged(Text)
 
@@ -182,13 +182,13 @@ pub fn read_log(dir: Path, log: Extent) -> Layer {
   claim if succeeds and log.size > 0 { read_extent(extent: log) returned _ }
   claim never uses files except [read_extent]
   claim if succeeds and log.size == 0 {
-    every key: Key { result.entry(key) is :nothing }
+    every cell: Cell { result.entry(cell) is :nothing }
   }
 
   claim if succeeds {
     last read_log_bytes(dir, log) returned contents and every records: List<Layer> {
       if contents == log_bytes(records) {
-        every key: Key { result.entry(key) == newest_entry(records, key) }
+        every cell: Cell { result.entry(cell) == newest_entry(records, cell) }
       }
     }
   }
@@ -264,8 +264,8 @@ pub fn read_run(dir: Path, run: Run) -> Layer fails DamagedRun {
 pub fn write_run(dir: Path, number: Size, level: Size, layer: Layer) -> Run {
   require layer.entry_count() > 0
   claim if succeeds {
-    every key: Key {
-      if layer.hides(key) { result.range.has(key) }
+    every cell: Cell {
+      if layer.hides(cell) { result.range.has(cell.key) }
     }
   }
 

@@ -1,4 +1,4 @@
-import ./samples { Model, Stretch, Write, key_at }
+import ./samples { Model, Row, Stretch, Write, key_at }
 
 test "a stack of layers reads as the model does" (writes: [Write], window: Stretch) {
   var model = Model.new(), layers = List<Layer>()
@@ -21,4 +21,12 @@ test "the last of a long batch's scans with one key wins" {
   var model = Model.new()
   batch = model.write(:load(List.filled_by(5_000, n => n * 7 % 12)))
   expect batch.scans == model.read()
+}
+
+test "the last of each measurement wins, in a batch or across two" {
+  rows = [Row { slot: 1 }, Row { slot: 1, only: :thickness }, Row { slot: 1, only: :moisture }]
+  var model = Model.new()
+  (scans, cut) = (model.load(rows), each(0..=3))
+  expect Layer.of_scans(scans[cut..]).over(Layer.of_scans(scans[..cut])).scans
+    == [Scan { key: key_at(1), moisture: scans[2].moisture, thickness: scans[1].thickness }]
 }

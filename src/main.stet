@@ -6,9 +6,10 @@ import system
 import ./compaction
 import ./folder
 import ./keys { Range, everything }
-import ./layer { Layer, Scan }
+import ./layer { Layer }
 import ./manifest { Extent, Sizes }
 import ./notation { Mistake, ScanParser }
+import ./scans { Scan }
 import ./store
 
 // The claims on these four cover every manifest that's saved.

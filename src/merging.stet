@@ -5,6 +5,7 @@ import ./folder
 import ./keys { Key, Range }
 import ./layer { Layer, flatten, newest_entry }
 import ./manifest { Run }
+import ./scans { Cell }
 
 // Returns the first window of `rest`.
 fn first_window(runs: [Run], rest: Range) -> Range {
@@ -51,9 +52,9 @@ pub fn Merge.next(edit self, dir: Path) -> (Range, Layer) {
   claim if succeeds { result.0.start == old @start and result.0.end == @start }
   claim every contents: Contents {
     if succeeds and contents.matches_files() and (old self).is_from(contents) {
-      @is_from(contents) and every key: Key {
-        result.1.entry(key)
-          == if result.0.has(key) { contents.of_runs(@runs, key) } else { :nothing }
+      @is_from(contents) and every cell: Cell {
+        result.1.entry(cell)
+          == if result.0.has(cell.key) { contents.of_runs(@runs, cell) } else { :nothing }
       }
     }
   }
@@ -64,9 +65,9 @@ pub fn Merge.next(edit self, dir: Path) -> (Range, Layer) {
     invariant every i, layer in @loaded { i < @runs.size and layer.lies_in(@runs[i].range) }
     invariant every contents: Contents {
       if contents.matches_files() and (old self).is_from(contents) {
-        @is_from(contents) and every key: Key {
-          newest_entry(parts, key)
-            == if window.has(key) { contents.of_runs(@runs[..at], key) } else { :nothing }
+        @is_from(contents) and every cell: Cell {
+          newest_entry(parts, cell)
+            == if window.has(cell.key) { contents.of_runs(@runs[..at], cell) } else { :nothing }
         }
       }
     }

@@ -3,7 +3,7 @@
 import csv
 import time
 import ./keys { Key, Range, Reel, end_of_time, start_of_time }
-import ./layer { Measurement, Scan }
+import ./scans { Measurement, Scan }
 
 const columns: List<Text> = ["reel", "time", "moisture", "thickness"]
 
@@ -16,6 +16,7 @@ pub table Mistake | message: LogLine {
   bad_time        | "a time must look like 2027-01-06T08:00:00Z, and be no finer than a microsecond"
   leap_second     | "a time can't be in a leap second"
   bad_measurement | "a measurement must be a number with at most six decimals, within ±9e12"
+  no_measurement  | "a row needs a moisture, a thickness or both"
   backward_range  | "the range ends before it begins"
 }
 
@@ -37,8 +38,10 @@ fn parse_time(text: Str) -> Moment {
 
 const digits = ascii_set("0123456789")
 
-fn parse_measurement(text: Str) -> Measurement {
-  Measurement.read(text) else fail Mistake.bad_measurement
+fn parse_measurement(text: Str) -> Measurement? {
+  if text.is_empty() { return none }
+  measurement = Measurement.read(text) else fail Mistake.bad_measurement
+  measurement
 }
 
 const byte_order_mark = "\u{feff}"
@@ -59,16 +62,17 @@ pub fn ScanParser.parse(edit self, line: [u8]) -> Scan? {
   if @rows.add_line(unmarked) is not :row { fail Mistake.bad_row }
   if @rows.row == columns { return none }
   [reel, moment, moisture, thickness] = @rows.row else fail Mistake.bad_row
-  Scan {
-    key: Key { reel: parse_reel(reel), time: parse_time(moment) },
-    moisture: parse_measurement(moisture),
-    thickness: parse_measurement(thickness),
-  }
+  key = Key { reel: parse_reel(reel), time: parse_time(moment) }
+  if moisture.is_empty() and thickness.is_empty() { fail Mistake.no_measurement }
+  Scan { key, moisture: parse_measurement(moisture), thickness: parse_measurement(thickness) }
+}
+
+fn cell_text(measurement: Measurement?) -> Text {
+  if measurement is some(value) { value.text().without_trailing_zeros() } else { "" }
 }
 
 pub fn add_row(edit out: Text, scan: Scan) {
-  moisture = scan.moisture.text().without_trailing_zeros()
-  thickness = scan.thickness.text().without_trailing_zeros()
+  (moisture, thickness) = (cell_text(scan.moisture), cell_text(scan.thickness))
   out.add("{scan.key.reel},{time.format(scan.key.time)},{moisture},{thickness}\n")
 }
 

@@ -29,7 +29,14 @@ test "a row that can't be stored exactly is refused" {
   expect reprinted("7,2027-01-06T08:00:00.0000001Z,6.5,1") fails Mistake.bad_time
   expect reprinted("7,2027-01-06T08:00:00.0000000001Z,6.5,1") fails Mistake.bad_time
   expect reprinted("7,2027-01-06T08:00:00Z,6.0000001,1") fails Mistake.bad_measurement
-  expect reprinted("7,2027-01-06T08:00:00Z,6.5,") fails Mistake.bad_measurement
+  expect reprinted("7,2027-01-06T08:00:00Z,6.5, ") fails Mistake.bad_measurement
+}
+
+test "a row may leave out either measurement, but not both" {
+  (start, empty, ending) = ("7,2027-01-06T08:00:00.000Z", each("", `""`), each("", "\r"))
+  expect reprinted("{start},0,{empty}{ending}") == "{start},0,\n"
+  expect reprinted("{start},{empty},104.5{ending}") == "{start},,104.5\n"
+  expect reprinted("{start},{empty},{empty}{ending}") fails Mistake.no_measurement
 }
 
 test "a leap second is refused, and doesn't take the place of another scan" {

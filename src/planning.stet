@@ -6,6 +6,7 @@ import ./keys { Key, Range }
 import ./layer { Entry }
 import ./manifest { Extent, Run, Runs, Sizes }
 import ./range_set { covers }
+import ./scans { Cell }
 
 // A read looks at every run of level 0, so they're merged down once there are this many.
 const max_top_runs = 4
@@ -121,16 +122,16 @@ pub fn Plan.ranges_below(self, runs: Runs) -> List<Range> {
   runs.filter(run => run.level > @target).map(run => run.range)
 }
 
-// For this key, the outputs say what the plan's inputs do, apart from a withdrawal that's spent.
+// For this cell, the outputs say what the plan's inputs do, apart from a withdrawal that's spent.
 pub spec fn Plan.is_met_by(
   self,
   outputs: [Run],
   runs: [Run],
   contents: Contents,
-  key: Key,
+  cell: Cell,
 ) -> Bool {
-  merged = contents.of_runs(runs.filter(run => @takes(run)), key)
-  contents.of_runs(outputs, key).may_replace(merged, @has_below(runs, key))
+  merged = contents.of_runs(runs.filter(run => @takes(run)), cell)
+  contents.of_runs(outputs, cell).may_replace(merged, @has_below(runs, cell.key))
 }
 
 // Returns the list of runs once `outputs` have replaced those that the plan takes.
@@ -139,9 +140,9 @@ pub fn Plan.apply(self, runs: Runs, outputs: [Run]) -> Runs {
   proved require every run in outputs { run.level == @target }
   claim every run in result { outputs.has(run) or runs.has(run) }
   claim every contents: Contents {
-    every key: Key {
-      if @is_met_by(outputs, runs, contents, key) {
-        contents.of_runs(result, key).shown() == contents.of_runs(runs, key).shown()
+    every cell: Cell {
+      if @is_met_by(outputs, runs, contents, cell) {
+        contents.of_runs(result, cell).shown() == contents.of_runs(runs, cell).shown()
       }
     }
   }

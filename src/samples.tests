@@ -1,7 +1,8 @@
 // Small values for generated tests, which are few so that they often meet, and a plain model of the
 // store to compare with.
 import ./keys { Key, Range }
-import ./layer { Layer, Measurement, Scan }
+import ./layer { Layer }
+import ./scans { Measurement, Scan, Sensor }
 
 // One of twelve keys: three reels, with four times on each that are a microsecond apart.
 pub type Slot = Int where 0 <= it < 12
@@ -19,31 +20,50 @@ pub fn Stretch.range(self) -> Range {
   Range { start: key_at(min(@a, @b)), end: key_at(max(@a, @b)).next() }
 }
 
-pub type Write = load(List<Slot>) | withdraw(Stretch)
+// A row to load, which has both measurements or only one.
+pub data Row { slot: Slot, only: Sensor? = none }
 
-// A plain model of the store, written from the spec: a place for each key, and no layers.
-pub type Model { places: List<Scan?> = List.filled(12, none), loaded: Int = 0 }
+pub type Write = load(List<Slot>) | load_rows(List<Row>) | withdraw(Stretch)
+
+// A plain model of the store, written from the spec: a place for each reading, and no layers.
+pub type Model {
+  moistures: List<Measurement?> = List.filled(12, none),
+  thicknesses: List<Measurement?> = List.filled(12, none),
+  loaded: Int = 0,
+}
 
 pub fn Model.new() -> Model { Model {} }
 
-// Makes the write in the model, and returns it as a layer for the code under test. Every scan gets
-// a value of its own, so an old one can't pass for its correction.
+// Every reading gets a value of its own, so an old one can't pass for its correction.
+pub fn Model.load(edit self, rows: [Row]) -> List<Scan> {
+  var scans = List<Scan>()
+  for row in rows {
+    @loaded += 1
+    var moisture: Measurement? = none, thickness: Measurement? = none
+    if row.only != :thickness {
+      moisture = Measurement.units(@loaded)
+      @moistures[row.slot] = moisture
+    }
+
+    if row.only != :moisture {
+      thickness = Measurement.units(-@loaded)
+      @thicknesses[row.slot] = thickness
+    }
+
+    scans.push(Scan { key: key_at(row.slot), moisture, thickness })
+  }
+
+  scans
+}
+
+// Makes the write in the model, and returns it as a layer for the code under test.
 pub fn Model.write(edit self, write: Write) -> Layer {
   match write {
-    :load(slots) => {
-      var scans = List<Scan>()
-      for slot in slots {
-        @loaded += 1
-        scan = Scan { key: key_at(slot), moisture: Measurement.units(@loaded), thickness: 100 }
-        @places[slot] = scan
-        scans.push(scan)
-      }
-
-      Layer.of_scans(scans)
-    }
+    :load(slots) => Layer.of_scans(@load(slots.map(slot => Row { slot })))
+    :load_rows(rows) => Layer.of_scans(@load(rows))
     :withdraw(stretch) => {
       for slot in 0..12 {
-        if stretch.has(slot) { @places[slot] = none }
+        if stretch.has(slot) { (@moistures[slot], @thicknesses[slot]) = (none, none) }
       }
 
       Layer.of_withdrawal(stretch.range())
@@ -54,7 +74,9 @@ pub fn Model.write(edit self, write: Write) -> Layer {
 pub fn Model.read(self, stretch: Stretch = Stretch { a: 0, b: 11 }) -> List<Scan> {
   var scans = List<Scan>()
   for slot in 0..12 {
-    if stretch.has(slot) and @places[slot] is some(scan) { scans.push(scan) }
+    (moisture, thickness) = (@moistures[slot], @thicknesses[slot])
+    if moisture is none and thickness is none { continue }
+    if stretch.has(slot) { scans.push(Scan { key: key_at(slot), moisture, thickness }) }
   }
 
   scans

@@ -4,10 +4,11 @@ import ./compaction
 import ./contents { Contents, only_rearranges }
 import ./folder { is_free }
 import ./keys { Key, Range }
-import ./layer { Layer, Scan, in_order }
+import ./layer { Layer }
 import ./manifest { Extent, Manifest, Sizes }
 import ./merging { Merge }
 import ./planning
+import ./scans { Scan, in_order }
 
 pub fn create(dir: Path, sizes: Sizes = Sizes {}) { folder.create(dir, Manifest { sizes }) }
 

@@ -36,14 +36,14 @@ spec fn Plan.runs_at(self, place: Place, runs: [Run]) -> [Run] {
   runs.filter(run => @place_of(run) == place)
 }
 
-spec fn Plan.entry_at(self, place: Place, runs: [Run], contents: Contents, key: Key) -> Entry {
+spec fn Plan.entry_at(self, place: Place, runs: [Run], contents: Contents, cell: Cell) -> Entry {
   opaque
 
   claim (result is :nothing) == every run in runs {
-    @place_of(run) != place or contents.of_run(run, key) is :nothing
+    @place_of(run) != place or contents.of_run(run, cell) is :nothing
   }
 
-  contents.of_runs(@runs_at(place, runs), key)
+  contents.of_runs(@runs_at(place, runs), cell)
 }
 
 proof fn one_more_run(
@@ -52,55 +52,57 @@ proof fn one_more_run(
   runs: [Run],
   at: Size,
   contents: Contents,
-  key: Key,
+  cell: Cell,
 ) {
   require at < runs.size
 
   spec added = if plan.place_of(runs[at]) == place {
-    contents.of_run(runs[at], key)
+    contents.of_run(runs[at], cell)
   } else {
     Entry.nothing
   }
 
-  claim plan.entry_at(place, runs[..at + 1], contents, key)
-    == added.over(plan.entry_at(place, runs[..at], contents, key))
+  claim plan.entry_at(place, runs[..at + 1], contents, cell)
+    == added.over(plan.entry_at(place, runs[..at], contents, cell))
 }
 
-proof fn splits_by_place(plan: Plan, runs: Runs, count: Size, contents: Contents, key: Key) {
+proof fn splits_by_place(plan: Plan, runs: Runs, count: Size, contents: Contents, cell: Cell) {
   require plan.keeps_order(runs), count <= runs.size
 
-  spec above = plan.entry_at(:above, runs[..count], contents, key)
-  spec taken = plan.entry_at(:taken, runs[..count], contents, key)
-  spec beside = plan.entry_at(:beside, runs[..count], contents, key)
-  spec below = plan.entry_at(:below, runs[..count], contents, key)
-  claim contents.of_runs(runs[..count], key) == above.over(taken).over(beside).over(below)
+  spec above = plan.entry_at(:above, runs[..count], contents, cell)
+  spec taken = plan.entry_at(:taken, runs[..count], contents, cell)
+  spec beside = plan.entry_at(:beside, runs[..count], contents, cell)
+  spec below = plan.entry_at(:below, runs[..count], contents, cell)
+  claim contents.of_runs(runs[..count], cell) == above.over(taken).over(beside).over(below)
   claim taken is :nothing or beside is :nothing
 
   if count == 0 { return }
   at = count - 1
-  splits_by_place(plan, runs, at, contents, key)
-  one_more_run(plan, :above, runs, at, contents, key)
-  one_more_run(plan, :taken, runs, at, contents, key)
-  one_more_run(plan, :beside, runs, at, contents, key)
-  one_more_run(plan, :below, runs, at, contents, key)
-  prove contents.of_runs(runs[..count], key)
-    == contents.of_run(runs[at], key).over(contents.of_runs(runs[..at], key))
-  if contents.of_run(runs[at], key) is :nothing { return }
+  splits_by_place(plan, runs, at, contents, cell)
+  one_more_run(plan, :above, runs, at, contents, cell)
+  one_more_run(plan, :taken, runs, at, contents, cell)
+  one_more_run(plan, :beside, runs, at, contents, cell)
+  one_more_run(plan, :below, runs, at, contents, cell)
+  prove contents.of_runs(runs[..count], cell)
+    == contents.of_run(runs[at], cell).over(contents.of_runs(runs[..at], cell))
+  if contents.of_run(runs[at], cell) is :nothing { return }
 
   all_pairs_in_order(runs, count)
   place = plan.place_of(runs[at])
 
   // The new run has the key, so no earlier one with that key stands in a higher place.
-  prove if place is not :above { plan.entry_at(:above, runs[..at], contents, key) is :nothing }
+  prove if place is not :above {
+    plan.entry_at(:above, runs[..at], contents, cell) is :nothing
+  }
 
   // A run that's left at the target or below it is never newer than an input with the same key.
   prove if place is :beside | :below {
-    plan.entry_at(:taken, runs[..at], contents, key) is :nothing
+    plan.entry_at(:taken, runs[..at], contents, cell) is :nothing
   }
 
   // Nor can a run that's left at the target be older than such an input, or than a deeper run.
   prove if place is :taken | :below {
-    plan.entry_at(:beside, runs[..at], contents, key) is :nothing
+    plan.entry_at(:beside, runs[..at], contents, cell) is :nothing
   }
 }
 
@@ -119,21 +121,21 @@ proof fn outputs_stand_in_for_inputs(
   require is_permutation(at_target, beside + outputs), applied == below + at_target + above
 
   claim every contents: Contents {
-    every key: Key {
-      if plan.is_met_by(outputs, runs, contents, key) {
-        contents.of_runs(applied, key).shown() == contents.of_runs(runs, key).shown()
+    every cell: Cell {
+      if plan.is_met_by(outputs, runs, contents, cell) {
+        contents.of_runs(applied, cell).shown() == contents.of_runs(runs, cell).shown()
       }
     }
   } by {
     // At most one run at the target has the key, so sorting them doesn't change its entry.
-    one_run_per_level_has_key(applied, plan.target, key)
+    one_run_per_level_has_key(applied, plan.target, cell.key)
     prove every run in at_target { applied.has(run) and run.level == plan.target }
-    prove contents.of_runs(at_target, key) == contents.of_runs(beside + outputs, key)
+    prove contents.of_runs(at_target, cell) == contents.of_runs(beside + outputs, cell)
 
-    splits_by_place(plan, runs, runs.size, contents, key)
+    splits_by_place(plan, runs, runs.size, contents, cell)
     prove plan.runs_at(:taken, runs) == runs.filter(run => plan.takes(run))
-    contents.joins(beside, outputs, key)
-    contents.joins(below, at_target, key)
-    contents.joins(below + at_target, above, key)
+    contents.joins(beside, outputs, cell)
+    contents.joins(below, at_target, cell)
+    contents.joins(below + at_target, above, cell)
   }
 }
