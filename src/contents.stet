@@ -3,7 +3,7 @@
 // A proof can't see the disk. So a claim is made for every `Contents`, under the condition that it
 // `matches_files`. That's all it takes on trust: a file reads back as the layer that was put there.
 import ./folder
-import ./keys { Range }
+import ./keys { Hours, Range }
 import ./layer { Entry, Layer }
 import ./manifest { Extent, Manifest, Run }
 import ./scans { Cell, Measurement, Scan, reading_in }
@@ -75,10 +75,17 @@ pub spec fn Contents.has_change(self, now: Manifest, was: Manifest, change: Laye
   }
 }
 
-// True if the scans have all the readings that the store has in the window, and no others.
-pub spec fn Contents.shows(self, manifest: Manifest, window: Range, scans: [Scan]) -> Bool {
+// True if the scans have all the store's readings in both the window and the hours, and no others.
+pub spec fn Contents.shows(
+  self,
+  manifest: Manifest,
+  window: Range,
+  hours: Hours,
+  scans: [Scan],
+) -> Bool {
   every cell: Cell {
-    reading_in(scans, cell) == if window.has(cell.key) { @reading_at(manifest, cell) } else { none }
+    is_wanted = window.has(cell.key) and hours.has(cell.key.time)
+    reading_in(scans, cell) == if is_wanted { @reading_at(manifest, cell) } else { none }
   }
 }
 

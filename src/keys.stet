@@ -50,3 +50,13 @@ pub fn Range.hull(self, other: Range) -> Range {
 
   Range { start: min(@start, other.start), end: max(@end, other.end) }
 }
+
+pub type ScanTime = Moment where start_of_time <= it < end_of_time
+
+// A stretch of time, on any reel. Both ends are included, and one that's left out is open.
+pub data Hours { since: ScanTime? = none, until: ScanTime? = none }
+  where (since else start_of_time) <= (until else end_of_time)
+
+pub const all_hours = Hours {}
+
+pub fn Hours.has(self, time: Moment) -> Bool { (@since else time) <= time <= (@until else time) }

@@ -4,9 +4,11 @@
 // A layer's withdrawals only hide the scans of older layers. Its own scans came after them. So the
 // order of the layers is all the history that's needed, and nothing has a sequence number.
 import bytes { Bytes }
-import ./keys { Key, Range }
+import ./keys { Hours, Key, Range }
 import ./range_set { RangeSet, covers }
-import ./scans { Cell, Measurement, Scan, in_order, merge_scans, reading_in, sort_scans }
+import ./scans {
+  Cell, Measurement, Scan, in_order, merge_scans, reading_in, scans_during, sort_scans,
+}
 
 pub type Layer { pub readonly scans: List<Scan>, pub readonly withdrawn: RangeSet }
   claim in_order(@scans)
@@ -140,6 +142,11 @@ pub fn Layer.within(self, window: Range) -> Layer {
   from = @scans.partition_point(scan => scan.key < window.start)
   to = @scans.partition_point(scan => scan.key < window.end)
   Layer { scans: copy @scans[from..to], withdrawn: @withdrawn.within(window) }
+}
+
+pub fn Layer.into_scans(take self, hours: Hours) -> List<Scan> {
+  Layer { scans, .. } = take self
+  scans_during(scans, hours)
 }
 
 // A merge may change an entry in just one way: it may discard a withdrawal with nothing below it.

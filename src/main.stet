@@ -5,7 +5,7 @@ import streams
 import system
 import ./compaction
 import ./folder
-import ./keys { Range, everything }
+import ./keys { Hours, Range, everything }
 import ./layer { Layer }
 import ./manifest { Extent, Sizes }
 import ./notation { Mistake, ScanParser }
@@ -41,7 +41,7 @@ claim never uses files except [
 type Command =
   | create(store: cli.File, Sizes)  // make an empty store in a folder
   | load(store: cli.File, file: cli.File?, Load)  // add scans from CSV, or standard input
-  | read(store: cli.File, from: Text?, to: Text?)  // print a range as CSV, or everything
+  | read(store: cli.File, from: Text?, to: Text?, Read)  // print a range as CSV, or everything
   | withdraw(store: cli.File, from: Text, to: Text?)  // remove the scans that a range has now
   | compact(store: cli.File, Compact)  // merge the runs, and free what's withdrawn or replaced
   | status(store: cli.File)  // show what the log and each level hold
@@ -54,6 +54,13 @@ data Load {
 
 Load is cli.Cli
 type BatchSize = Int where it >= 1
+
+data Read {
+  since: Text?,  // only scans from this time on
+  until: Text?,  // only scans up to and including this time
+}
+
+Read is cli.Cli { since as "--since TIME", until as "--until TIME" }
 
 data Compact {
   level: Size?,  // only merge level N into the next
@@ -148,11 +155,11 @@ fn load(dir: Path, file: cli.File?, batch_size: BatchSize)
 
 fn print_no_scans() { io.write_stdout("the input has no scans\n") }
 
-fn print_scans(dir: Path, range: Range) {
+fn print_scans(dir: Path, range: Range, hours: Hours) {
   folder.check_has_store(dir)
   io.with_stdout(add => {
     add("{notation.header}\n")
-    store.read(dir, range, scans => {
+    store.read(dir, range, hours, scans => {
       var rows = ""
       for scan in scans { notation.add_row(edit rows, scan) }
       add(rows)
@@ -185,9 +192,9 @@ fn execute(command: Command) {
   match command {
     :create(dir, sizes) => store.create(dir.path(), sizes)
     :load(dir, file, options) => load(dir.path(), file, options.batch)
-    :read(dir, from, to) => {
+    :read(dir, from, to, options) => {
       range = if from is some(first) { notation.parse_range(first, to) } else { everything }
-      print_scans(dir.path(), range)
+      print_scans(dir.path(), range, notation.parse_hours(options.since, options.until))
     }
     :withdraw(dir, from, to) => {
       withdrawal = Layer.of_withdrawal(notation.parse_range(from, to))

@@ -2,7 +2,7 @@
 // REEL@TIME.
 import csv
 import time
-import ./keys { Key, Range, Reel, end_of_time, start_of_time }
+import ./keys { Hours, Key, Range, Reel, end_of_time, start_of_time }
 import ./scans { Measurement, Scan }
 
 const columns: List<Text> = ["reel", "time", "moisture", "thickness"]
@@ -18,6 +18,7 @@ pub table Mistake | message: LogLine {
   bad_measurement | "a measurement must be a number with at most six decimals, within ±9e12"
   no_measurement  | "a row needs a moisture, a thickness or both"
   backward_range  | "the range ends before it begins"
+  backward_hours  | "--since is later than --until"
 }
 
 fn parse_reel(text: Str) -> Reel {
@@ -94,4 +95,10 @@ pub fn parse_range(from: Str, to: Str?) -> Range {
   end = parse_place(to else from).end
   if end <= start { fail Mistake.backward_range }
   Range { start, end }
+}
+
+pub fn parse_hours(since: Str?, until: Str?) -> Hours {
+  (first, last) = (since.map(text => parse_time(text)), until.map(text => parse_time(text)))
+  if first is some(start) and last is some(end) and start > end { fail Mistake.backward_hours }
+  Hours { since: first, until: last }
 }

@@ -1,6 +1,6 @@
 // Scans, and sorted lists of them. A scan may lack one of its measurements, and then says nothing
 // of it: each sensor's readings are loaded, replaced and withdrawn apart from the other's.
-import ./keys { Key, end_of_time, everything, start_of_time }
+import ./keys { Hours, Key, end_of_time, everything, start_of_time }
 
 pub type Measurement = Decimal(6)
 pub type Sensor = moisture | thickness
@@ -109,4 +109,16 @@ pub fn merge_scans(newer: [Scan], older: [Scan]) -> List<Scan> {
   }
 
   merged
+}
+
+pub fn scans_during(take scans: List<Scan>, hours: Hours) -> List<Scan> {
+  proved require in_order(scans)
+  claim in_order(result)
+  claim every cell: Cell {
+    reading_in(result, cell)
+      == if hours.has(cell.key.time) { reading_in(old scans, cell) } else { none }
+  }
+
+  scans.retain(scan => hours.has(scan.key.time))
+  scans
 }

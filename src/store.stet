@@ -3,7 +3,7 @@
 import ./compaction
 import ./contents { Contents, only_rearranges }
 import ./folder { is_free }
-import ./keys { Key, Range }
+import ./keys { Hours, Key, Range }
 import ./layer { Layer }
 import ./manifest { Extent, Manifest, Sizes }
 import ./merging { Merge }
@@ -44,9 +44,9 @@ spec fn is_delivered_up_to(key: Key, range: Range) -> Bool {
     or (last deliver(window, _, _) returned _ and key == window.end)
 }
 
-// Passes the range's scans to `receive`, in order, some at a time. They're as the store had them at
-// one moment, whatever is written meanwhile.
-pub fn read<E>(dir: Path, range: Range, receive: fn([Scan]) fails E) {
+// Passes the scans that are in both the range and the hours to `receive`, in order, some at a time.
+// They're as the store had them at one moment, whatever is written meanwhile.
+pub fn read<E>(dir: Path, range: Range, hours: Hours, receive: fn([Scan]) fails E) {
   claim never uses files except [files.read, folder.lock_for_reading, receive]
 
   // The windows follow each other, from one end of the range to the other.
@@ -62,7 +62,7 @@ pub fn read<E>(dir: Path, range: Range, receive: fn([Scan]) fails E) {
   claim before deliver(_, scans, _) { in_order(scans) }
   claim before deliver(window, scans, _) {
     last folder.read_manifest returned manifest and every contents: Contents {
-      if contents.matches_files() { contents.shows(manifest, window, scans) }
+      if contents.matches_files() { contents.shows(manifest, window, hours, scans) }
     }
   }
 
@@ -77,7 +77,7 @@ pub fn read<E>(dir: Path, range: Range, receive: fn([Scan]) fails E) {
     }
 
     (window, merged) = merge.next(dir)
-    deliver(window, logged.within(window).over(merged).scans, receive)
+    deliver(window, logged.within(window).over(merged).into_scans(hours), receive)
   }
 }
 

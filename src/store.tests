@@ -2,7 +2,7 @@ import file_trees
 import io
 import random
 import system { FakeDisk }
-import ./keys { everything }
+import ./keys { all_hours, everything }
 import ./manifest { Extent, Run }
 import ./samples { Model, Stretch, Write }
 
@@ -10,7 +10,7 @@ with Fs, Disk, FileInfo, FileControl = FakeDisk.new()
 
 fn scans_in(range: Range) -> List<Scan> {
   var found = List<Scan>()
-  read("db", range, scans => found.extend(scans))
+  read("db", range, all_hours, scans => found.extend(scans))
   found
 }
 
@@ -203,7 +203,7 @@ test "a slow reader keeps its runs, and a later writer removes them" {
   create("db", Sizes { run_size: 1 })
   var model = Model.new(), found = List<Scan>()
   for slot in 0..3 { take_step(edit model, :change(:load([slot]))) }
-  read("db", everything, scans => {
+  read("db", everything, all_hours, scans => {
     found.extend(scans)
     write("db", Layer.of_withdrawal(everything))
     compact("db")
@@ -218,5 +218,5 @@ test "one reader doesn't wait for another" {
   create("db")
   var model = Model.new()
   take_step(edit model, :change(:load([1, 2])))
-  read("db", everything, scans => { expect scans_in(everything) == scans })
+  read("db", everything, all_hours, scans => { expect scans_in(everything) == scans })
 }
