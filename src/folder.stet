@@ -288,7 +288,7 @@ pub fn write_run(dir: Path, number: Size, level: Size, layer: Layer) -> Run {
     level,
     range: layer.span() else panic("a layer with entries has a span"),
     scan_count: layer.scans.size,
-    withdrawal_count: layer.withdrawn.ranges.size,
+    withdrawal_count: layer.withdrawn.ranges.size + layer.selective.size,
   }
 }
 

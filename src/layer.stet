@@ -9,30 +9,39 @@ import ./range_set { RangeSet, covers }
 import ./scans {
   Cell, Measurement, Scan, in_order, merge_scans, reading_in, scans_during, sort_scans,
 }
+import ./withdrawals { Withdrawal, any_takes, sift_scans, withdrawals_within }
 
-pub type Layer { pub readonly scans: List<Scan>, pub readonly withdrawn: RangeSet }
+pub type Layer {
+  pub readonly scans: List<Scan>,
+  pub readonly withdrawn: RangeSet,               // Where every reading is withdrawn.
+  pub readonly selective: List<Withdrawal> = [],  // The withdrawals of some hours or one sensor.
+}
   claim in_order(@scans)
 
 // A reader would test `in_order` on every pair of scans, and this tests only neighbors.
 pub Layer is StandIn {
-  fn stand_in(self) -> SavedLayer { SavedLayer { scans: @scans, withdrawn: @withdrawn.ranges } }
+  fn stand_in(self) -> SavedLayer {
+    SavedLayer { scans: @scans, withdrawn: @withdrawn.ranges, selective: @selective }
+  }
 
   fn from_stand_in(take saved: SavedLayer) -> Layer? {
-    SavedLayer { scans, withdrawn } = take saved
+    SavedLayer { scans, withdrawn, selective } = take saved
     for at in 1..scans.size {
       if scans[at].key <= scans[at - 1].key { return none }
     }
 
-    Layer { scans, withdrawn: RangeSet.of(withdrawn) }
+    Layer { scans, withdrawn: RangeSet.of(withdrawn), selective }
   }
 }
 
-pub data SavedLayer { scans: List<Scan>, withdrawn: List<Range> }
+pub data SavedLayer { scans: List<Scan>, withdrawn: List<Range>, selective: List<Withdrawal> = [] }
 pub SavedLayer is Bytes { is_saved = true }
 
 pub spec fn Layer.reading(self, cell: Cell) -> Measurement? { reading_in(@scans, cell) }
 
-pub spec fn Layer.withdraws(self, cell: Cell) -> Bool { covers(@withdrawn.ranges, cell.key) }
+pub spec fn Layer.withdraws(self, cell: Cell) -> Bool {
+  covers(@withdrawn.ranges, cell.key) or any_takes(@selective, cell)
+}
 
 // True if an older layer's reading can't be seen, since it's replaced or withdrawn here.
 pub spec fn Layer.hides(self, cell: Cell) -> Bool { @reading(cell) is not none or @withdraws(cell) }
@@ -71,12 +80,12 @@ pub spec fn newest_entry(layers: [Layer], cell: Cell) -> Entry {
 
 pub fn Layer.empty() -> Layer {
   claim every cell: Cell { result.entry(cell) is :nothing }
-  claim result.scans.is_empty() and result.withdrawn.ranges.is_empty()
+  claim result.entry_count() == 0
 
   Layer { scans: [], withdrawn: RangeSet.empty() }
 }
 
-pub fn Layer.entry_count(self) -> Int { @scans.size + @withdrawn.ranges.size }
+pub fn Layer.entry_count(self) -> Int { @scans.size + @withdrawn.ranges.size + @selective.size }
 
 // Returns a range around all that this layer holds or withdraws, or none if it's empty.
 pub fn Layer.span(self) -> Range? {
@@ -84,11 +93,15 @@ pub fn Layer.span(self) -> Range? {
     if @hides(cell) { result is some(span) and span.has(cell.key) }
   }
 
-  claim (result is none) == (@scans.is_empty() and @withdrawn.ranges.is_empty())
+  claim (result is none) == (@entry_count() == 0)
 
-  if @scans.is_empty() { return @withdrawn.span() }
-  around_scans = Range { start: @scans[0].key, end: @scans[@scans.size - 1].key.next() }
-  around_scans.hull(@withdrawn.span() else around_scans)
+  var parts = @selective.map(withdrawal => withdrawal.range)
+  if @withdrawn.span() is some(span) { parts.push(span) }
+  if not @scans.is_empty() {
+    parts.push(Range { start: @scans[0].key, end: @scans[@scans.size - 1].key.next() })
+  }
+
+  RangeSet.of(parts).span()
 }
 
 // The scans may be in any order. Of the readings for one cell, the last is kept.
@@ -100,11 +113,12 @@ pub fn Layer.of_scans(scans: [Scan]) -> Layer {
   Layer { scans: sort_scans(scans), withdrawn: RangeSet.empty() }
 }
 
-pub fn Layer.of_withdrawal(range: Range) -> Layer {
+pub fn Layer.of_withdrawal(withdrawal: Withdrawal) -> Layer {
   claim result.scans.is_empty()
-  claim every cell: Cell { result.withdraws(cell) == range.has(cell.key) }
+  claim every cell: Cell { result.withdraws(cell) == withdrawal.takes(cell) }
 
-  Layer { scans: [], withdrawn: RangeSet.of([range]) }
+  if withdrawal.is_selective() { return Layer { ..Layer.empty(), selective: [withdrawal] } }
+  Layer { scans: [], withdrawn: RangeSet.of([withdrawal.range]) }
 }
 
 // Returns one layer that can stand in for this one and the older one just below it.
@@ -121,8 +135,12 @@ pub fn Layer.over(self, older: Layer) -> Layer {
 
   claim every cell: Cell { result.entry(cell) == @entry(cell).over(older.entry(cell)) }
 
-  surviving = older.scans.filter(scan => not @withdrawn.has(scan.key))
-  Layer { scans: merge_scans(@scans, surviving), withdrawn: @withdrawn.union(older.withdrawn) }
+  surviving = sift_scans(older.scans.filter(scan => not @withdrawn.has(scan.key)), @selective)
+  Layer {
+    scans: merge_scans(@scans, surviving),
+    withdrawn: @withdrawn.union(older.withdrawn),
+    selective: older.selective + @selective,
+  }
 }
 
 // Returns the part of this layer that lies in `window`.
@@ -141,7 +159,11 @@ pub fn Layer.within(self, window: Range) -> Layer {
 
   from = @scans.partition_point(scan => scan.key < window.start)
   to = @scans.partition_point(scan => scan.key < window.end)
-  Layer { scans: copy @scans[from..to], withdrawn: @withdrawn.within(window) }
+  Layer {
+    scans: copy @scans[from..to],
+    withdrawn: @withdrawn.within(window),
+    selective: withdrawals_within(@selective, window),
+  }
 }
 
 pub fn Layer.into_scans(take self, hours: Hours) -> List<Scan> {
@@ -175,7 +197,8 @@ pub fn Layer.without_spent_withdrawals(self, below: [Range]) -> Layer {
   }
 
   needed = @withdrawn.ranges.filter(range => below.any(older => older.overlaps(range)))
-  Layer { scans: @scans, withdrawn: RangeSet.of(needed) }
+  selective = @selective.filter(withdrawal => below.any(older => older.overlaps(withdrawal.range)))
+  Layer { scans: @scans, withdrawn: RangeSet.of(needed), selective }
 }
 
 // Returns the keys at which to cut this layer, in order, so that each piece has at most `size`

@@ -10,7 +10,7 @@ test "a stack of layers reads as the model does" (writes: [Write], window: Stret
 test "a correction shows through the withdrawal that it followed" {
   faulty = Scan { key: key_at(1), moisture: 99, thickness: 100 }
   corrected = Scan { ..faulty, moisture: 6.5 }
-  withdrawal = Layer.of_withdrawal(Stretch { a: 0, b: 3 }.range())
+  withdrawal = Layer.of_withdrawal(Withdrawal { range: Stretch { a: 0, b: 3 }.range() })
   expect withdrawal.over(Layer.of_scans([faulty])).scans == []
   expect Layer.of_scans([corrected]).over(withdrawal).over(Layer.of_scans([faulty])).scans
     == [corrected]

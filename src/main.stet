@@ -11,6 +11,7 @@ import ./manifest { Extent, Sizes }
 import ./notation { Mistake, ScanParser }
 import ./scans { Scan }
 import ./store
+import ./withdrawals { Withdrawal }
 
 // The claims on these four cover every manifest that's saved.
 claim never uses folder.save_manifest except [
@@ -197,7 +198,7 @@ fn execute(command: Command) {
       print_scans(dir.path(), range, notation.parse_hours(options.since, options.until))
     }
     :withdraw(dir, from, to) => {
-      withdrawal = Layer.of_withdrawal(notation.parse_range(from, to))
+      withdrawal = Layer.of_withdrawal(Withdrawal { range: notation.parse_range(from, to) })
       write_and_acknowledge(dir.path(), withdrawal, "withdrawn")
       store.maintain(dir.path())
     }

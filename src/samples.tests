@@ -1,8 +1,9 @@
 // Small values for generated tests, which are few so that they often meet, and a plain model of the
 // store to compare with.
-import ./keys { Key, Range }
+import ./keys { Hours, Key, Range }
 import ./layer { Layer }
 import ./scans { Measurement, Scan, Sensor }
+import ./withdrawals { Withdrawal }
 
 // One of twelve keys: three reels, with four times on each that are a microsecond apart.
 pub type Slot = Int where 0 <= it < 12
@@ -20,10 +21,34 @@ pub fn Stretch.range(self) -> Range {
   Range { start: key_at(min(@a, @b)), end: key_at(max(@a, @b)).next() }
 }
 
+// One of a reel's four times.
+pub type Tick = Int where 0 <= it < 4
+
+// Some of each reel's times. If both ends are given, they may be in either order.
+pub data Times { since: Tick? = none, until: Tick? = none }
+
+pub fn Times.ends(self) -> (Tick?, Tick?) {
+  if (@since else 0) <= (@until else 3) { (@since, @until) } else { (@until, @since) }
+}
+
+pub fn Times.has(self, slot: Slot) -> Bool {
+  (since, until) = @ends()
+  (since else 0) <= slot % 4 <= (until else 3)
+}
+
+pub fn Times.hours(self) -> Hours {
+  (since, until) = @ends()
+  Hours { since: since.map(tick => key_at(tick).time), until: until.map(tick => key_at(tick).time) }
+}
+
 // A row to load, which has both measurements or only one.
 pub data Row { slot: Slot, only: Sensor? = none }
 
-pub type Write = load(List<Slot>) | load_rows(List<Row>) | withdraw(Stretch)
+pub type Write =
+  | load(List<Slot>)
+  | load_rows(List<Row>)
+  | withdraw(Stretch)
+  | withdraw_some(Stretch, Times, Sensor?)
 
 // A plain model of the store, written from the spec: a place for each reading, and no layers.
 pub type Model {
@@ -66,7 +91,16 @@ pub fn Model.write(edit self, write: Write) -> Layer {
         if stretch.has(slot) { (@moistures[slot], @thicknesses[slot]) = (none, none) }
       }
 
-      Layer.of_withdrawal(stretch.range())
+      Layer.of_withdrawal(Withdrawal { range: stretch.range() })
+    }
+    :withdraw_some(stretch, times, only) => {
+      for slot in 0..12 {
+        if not stretch.has(slot) or not times.has(slot) { continue }
+        if only != :thickness { @moistures[slot] = none }
+        if only != :moisture { @thicknesses[slot] = none }
+      }
+
+      Layer.of_withdrawal(Withdrawal { range: stretch.range(), hours: times.hours(), only })
     }
   }
 }

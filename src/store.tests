@@ -4,7 +4,9 @@ import random
 import system { FakeDisk }
 import ./keys { all_hours, everything }
 import ./manifest { Extent, Run }
-import ./samples { Model, Stretch, Write }
+import ./samples { Model, Row, Stretch, Times, Write }
+import ./scans { Sensor }
+import ./withdrawals { Withdrawal }
 
 with Fs, Disk, FileInfo, FileControl = FakeDisk.new()
 
@@ -68,6 +70,25 @@ test "a long history over many levels reads as the model does" {
   }
 
   expect deepest_withdrawal >= 2
+}
+
+test "a long history of single measurements and hours reads as the model does" {
+  set_time_limit(120s)
+  var rng = random.new(u64(each(0..8))), model = Model.new()
+  sensors: List<Sensor?> = [none, :moisture, :thickness]
+  create("db", Sizes { run_size: 1 + rng.below(4), growth: 2 })
+  for _ in 0..150 {
+    (slot, only, tick) = (rng.below(12), sensors[rng.below(3)], rng.below(4))
+    stretch = Stretch { a: slot, b: rng.below(12) }
+    take_step(edit model, match rng.below(8) {
+      0 => :compact_level(rng.below(4))
+      1 => :change(:withdraw(Stretch { a: slot, b: slot }))
+      2 | 3 => :change(:withdraw_some(stretch, Times { since: tick, until: tick }, only))
+      else => :change(:load_rows([Row { slot, only }, Row { slot: rng.below(12) }]))
+    })
+  }
+
+  take_step(edit model, :compact_all)
 }
 
 test "a withdrawal is kept until it reaches the scans that it hides, and then discarded" {
@@ -172,7 +193,7 @@ test "a manifest that would give out a live file's number is refused" {
 test "a store isn't created over another, even one that has lost its manifest" {
   create("db")
   expect create("db") fails folder.FolderError.already_a_store
-  write("db", Layer.of_withdrawal(everything))
+  write("db", Layer.of_withdrawal(Withdrawal { range: everything }))
   io.remove("db/manifest")
   expect create("db") fails folder.FolderError.already_a_store
   expect scans_in(everything) fails folder.FolderError.no_store
@@ -195,7 +216,7 @@ test "a run that a killed writer was still saving is removed" {
   expect file_trees.is_unfinished(unfinished)
   create("db")
   io.save("db/{unfinished}", "half of a run")
-  write("db", Layer.of_withdrawal(everything))
+  write("db", Layer.of_withdrawal(Withdrawal { range: everything }))
   expect io.list_names("db") == ["000001.wal", "lock", "manifest"]
 }
 
@@ -205,7 +226,7 @@ test "a slow reader keeps its runs, and a later writer removes them" {
   for slot in 0..3 { take_step(edit model, :change(:load([slot]))) }
   read("db", everything, all_hours, scans => {
     found.extend(scans)
-    write("db", Layer.of_withdrawal(everything))
+    write("db", Layer.of_withdrawal(Withdrawal { range: everything }))
     compact("db")
   })
 
