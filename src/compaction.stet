@@ -5,6 +5,7 @@ import ./keys { Range }
 import ./layer { Entry, Layer }
 import ./manifest { Manifest, Run }
 import ./merging { Merge }
+import ./pending { without_spent_pending }
 import ./planning { Plan }
 import ./range_set { covers }
 import ./scans { Cell }
@@ -26,6 +27,7 @@ spec fn is_numbered_between(was: Manifest, now: Manifest) -> Bool {
 }
 
 fn Output.write(edit self, dir: Path, edit manifest: Manifest, layer: Layer) {
+  proved require manifest.is_well_numbered()
   claim every run in @runs { is_durable(run, old @runs) }
   claim every run in @runs {
     (old @runs).has(run) or run.file.number < manifest.next_number
@@ -33,7 +35,7 @@ fn Output.write(edit self, dir: Path, edit manifest: Manifest, layer: Layer) {
 
   claim is_numbered_between(old manifest, manifest)
   claim every contents: Contents {
-    if succeeds and contents.matches_files() {
+    if succeeds and contents.matches_files() and contents.pending == old manifest.pending {
       every cell: Cell {
         contents.of_runs(@runs, cell) == layer.entry(cell).over(contents.of_runs(old @runs, cell))
       }
@@ -46,6 +48,7 @@ fn Output.write(edit self, dir: Path, edit manifest: Manifest, layer: Layer) {
 
 // The layer's keys have to come after all that were added before.
 fn Output.add(edit self, dir: Path, edit manifest: Manifest, layer: Layer) {
+  proved require manifest.is_well_numbered()
   claim every run in @runs { is_durable(run, old @runs) }
   claim every run in @runs {
     (old @runs).has(run) or run.file.number < manifest.next_number
@@ -53,7 +56,7 @@ fn Output.add(edit self, dir: Path, edit manifest: Manifest, layer: Layer) {
 
   claim is_numbered_between(old manifest, manifest)
   claim every contents: Contents {
-    if succeeds and contents.matches_files() {
+    if succeeds and contents.matches_files() and contents.pending == old manifest.pending {
       every cell: Cell {
         @entry(contents, cell) == layer.entry(cell).over((old self).entry(contents, cell))
       }
@@ -71,7 +74,7 @@ fn Output.add(edit self, dir: Path, edit manifest: Manifest, layer: Layer) {
     }
 
     invariant every contents: Contents {
-      if contents.matches_files() {
+      if contents.matches_files() and contents.pending == old manifest.pending {
         every cell: Cell {
           earlier = contents.of_runs(old @runs, cell)
           contents.of_runs(@runs, cell)
@@ -105,7 +108,7 @@ fn write_outputs(dir: Path, edit manifest: Manifest, plan: Plan) -> List<Run> {
   }
 
   claim every contents: Contents {
-    if succeeds and contents.matches_files() {
+    if succeeds and contents.matches_files() and contents.pending == old manifest.pending {
       every cell: Cell { plan.is_met_by(result, old manifest.runs, contents, cell) }
     }
   }
@@ -114,21 +117,27 @@ fn write_outputs(dir: Path, edit manifest: Manifest, plan: Plan) -> List<Run> {
   span = planning.span_of(inputs) else panic("a plan takes at least one run")
 
   // A lone run goes down a level without being rewritten, unless it has withdrawals to discard.
-  if inputs is [only] and only.withdrawal_count == 0 { return [Run { ..only, level: plan.target }] }
+  // It keeps its number, so the pending ones still apply to it.
+  if inputs is [only] and only.withdrawal_count == 0 {
+    if not plan.is_full or manifest.pending.is_empty() {
+      return [Run { ..only, level: plan.target }]
+    }
+  }
 
   // Every load tries a merge that was put off, and it mustn't spend much time, memory or disk on
   // one that's bound to fail.
   for run in inputs { folder.check_run(dir, run) }
 
   below = plan.ranges_below(manifest.runs)
-  var output = Output { level: plan.target }, merge = Merge.new(inputs, span)
+  pending = copy manifest.pending
+  var output = Output { level: plan.target }, merge = Merge.new(inputs, pending, span)
   while not merge.is_done() {
     invariant merge.runs == inputs and merge.end == span.end and span.start <= merge.start
     invariant is_numbered_between(old manifest, manifest)
     invariant every run in output.runs { is_durable(run, old manifest.runs) }
     invariant every run in output.runs { run.file.number < manifest.next_number }
     invariant every contents: Contents {
-      if contents.matches_files() {
+      if contents.matches_files() and contents.pending == old manifest.pending {
         merge.is_from(contents) and every cell: Cell {
           done = if cell.key < merge.start { contents.of_runs(inputs, cell) } else { Entry.nothing }
           output.entry(contents, cell).may_replace(done, covers(below, cell.key))
@@ -163,7 +172,7 @@ pub fn carry_out(dir: Path, edit manifest: Manifest, plan: Plan) {
   claim before folder.read_run_bytes(_, file) { plan.takes_any(old manifest.runs, [file]) }
 
   outputs = write_outputs(dir, edit manifest, plan)
-  manifest = with_outputs(manifest, plan, outputs)
+  manifest = without_spent_pending(with_outputs(manifest, plan, outputs))
   folder.save_manifest(dir, manifest)
   folder.remove_unused_files(dir)
 }

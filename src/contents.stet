@@ -5,11 +5,16 @@
 import ./folder
 import ./keys { Hours, Range }
 import ./layer { Entry, Layer }
-import ./manifest { Extent, Manifest, Run }
+import ./manifest { Extent, Manifest, Pending, Run }
 import ./scans { Cell, Measurement, Scan, reading_in }
 
-// The layer that each run and each log holds. A log has a new extent after every write.
-pub spec data Contents { layers: SpecMap<Extent, Layer> }
+// The layer that each run and each log holds. A log has a new extent after every write. The runs
+// are seen through some pending withdrawals.
+pub spec data Contents { layers: SpecMap<Extent, Layer>, pending: List<Pending> }
+
+pub spec fn Contents.seen_by(self, manifest: Manifest) -> Contents {
+  Contents { layers: @layers, pending: manifest.pending }
+}
 
 // True if all the reads and writes so far agree with these contents.
 pub spec fn Contents.matches_files(self) -> Bool {
@@ -27,8 +32,16 @@ pub spec fn Contents.of_file(self, file: Extent, cell: Cell) -> Entry {
   if @layers.get(file) is some(layer) { layer.entry(cell) } else { :nothing }
 }
 
+pub spec fn is_erased(pending: [Pending], run: Run, cell: Cell) -> Bool {
+  any one in pending {
+    run.file.number < one.first_spared and one.withdrawal.takes(cell)
+  }
+}
+
 pub spec fn Contents.of_run(self, run: Run, cell: Cell) -> Entry {
-  if run.range.has(cell.key) { @of_file(run.file, cell) } else { :nothing }
+  if not run.range.has(cell.key) { return :nothing }
+  layer = @layers.get(run.file) else return :nothing
+  if is_erased(@pending, run, cell) { layer.entry_if_erased(cell) } else { layer.entry(cell) }
 }
 
 // The entry of the newest run that has one. The runs are listed oldest first.
@@ -46,7 +59,7 @@ pub spec fn Contents.of_log(self, log: Extent, cell: Cell) -> Entry {
 
 // The reading that the store has for a cell. The log is newer than every run.
 pub spec fn Contents.reading_at(self, manifest: Manifest, cell: Cell) -> Measurement? {
-  @of_log(manifest.log, cell).over(@of_runs(manifest.runs, cell)).shown()
+  @of_log(manifest.log, cell).over(@seen_by(manifest).of_runs(manifest.runs, cell)).shown()
 }
 
 // The rule for a flush or a compaction: every cell has the reading that it had, or still has none,

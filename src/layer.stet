@@ -2,7 +2,7 @@
 // what a layer means, and how two of them become one.
 //
 // A layer's withdrawals only hide the scans of older layers. Its own scans came after them. So the
-// order of the layers is all the history that's needed, and nothing has a sequence number.
+// order of the layers is all the history that's needed, and no scan has a sequence number.
 import bytes { Bytes }
 import ./keys { Hours, Key, Range }
 import ./range_set { RangeSet, covers }
@@ -164,6 +164,36 @@ pub fn Layer.within(self, window: Range) -> Layer {
     withdrawn: @withdrawn.within(window),
     selective: withdrawals_within(@selective, window),
   }
+}
+
+// What this layer would say of a cell if it had no reading there.
+pub spec fn Layer.entry_if_erased(self, cell: Cell) -> Entry {
+  if @withdraws(cell) { :withdrawn } else { :nothing }
+}
+
+// Removes this layer's own readings that the withdrawals take, and keeps no record of them.
+pub fn Layer.erased_by(take self, withdrawals: [Withdrawal]) -> Layer {
+  claim every cell: Cell {
+    result.entry(cell)
+      == if any_takes(withdrawals, cell) {
+        (old self).entry_if_erased(cell)
+      } else {
+        (old self).entry(cell)
+      }
+  }
+
+  Layer { scans, withdrawn, selective } = take self
+  Layer { scans: sift_scans(scans, withdrawals), withdrawn, selective }
+}
+
+pub fn Layer.without_selective(take self) -> Layer {
+  claim every cell: Cell { result.reading(cell) == (old self).reading(cell) }
+  claim every cell: Cell {
+    any_takes(old @selective, cell) or result.entry(cell) == (old self).entry(cell)
+  }
+
+  Layer { scans, withdrawn, .. } = take self
+  Layer { scans, withdrawn }
 }
 
 pub fn Layer.into_scans(take self, hours: Hours) -> List<Scan> {

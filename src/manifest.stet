@@ -3,6 +3,7 @@
 import bytes { Bytes }
 import cli
 import ./keys { Range }
+import ./withdrawals { Withdrawal }
 
 // The first `size` bytes of a numbered file, and their CRC-32C.
 pub data Extent { number: Size, size: Size = 0, checksum: u32 = 0 }
@@ -17,6 +18,15 @@ pub type Runs = List<Run> where every at in 1..it.size { may_precede(it[at - 1],
 fn may_precede(run: Run, next: Run) -> Bool {
   if run.level != next.level { return run.level > next.level }
   run.level == 0 or run.range.end <= next.range.start
+}
+
+// A selective withdrawal that has left the log. It may reach every reel, so a run that held it
+// would overlap all the others, and draw them into its merges. The manifest keeps it instead, and
+// it's applied whenever an older run is read. Those are the runs with numbers below `first_spared`.
+pub data Pending { withdrawal: Withdrawal, first_spared: Size }
+
+pub fn Pending.applies_to(self, run: Run) -> Bool {
+  run.file.number < @first_spared and run.range.overlaps(@withdrawal.range)
 }
 
 pub type RunSize = Int where it >= 1
@@ -35,6 +45,7 @@ pub data Manifest {
   logged_entries: Size = 0,
   runs: Runs = [],
   next_number: Size = 2,
+  pending: List<Pending> = [],
 }
 
 pub Manifest is Bytes { is_saved = true }
@@ -43,15 +54,20 @@ pub spec fn Manifest.lists(self, number: Int) -> Bool {
   @log.number == number or any run in @runs { run.file.number == number }
 }
 
-// True if no file that's listed has a number that's still to be given out.
+// True if no file that's listed has a number that's still to be given out, and no pending
+// withdrawal would apply to a run with such a number.
 pub spec fn Manifest.is_well_numbered(self) -> Bool {
-  @log.number < @next_number and every run in @runs { run.file.number < @next_number }
+  @log.number < @next_number
+    and (every run in @runs { run.file.number < @next_number })
+    and every pending in @pending { pending.first_spared <= @next_number }
 }
 
 pub fn Manifest.check_numbers(self) -> Bool {
   claim result == @is_well_numbered()
 
-  @log.number < @next_number and @runs.all(run => run.file.number < @next_number)
+  @log.number < @next_number
+    and @runs.all(run => run.file.number < @next_number)
+    and @pending.all(pending => pending.first_spared <= @next_number)
 }
 
 // Returns a number for a new file, which no saved manifest has listed.

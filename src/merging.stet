@@ -4,7 +4,8 @@ import ./contents { Contents }
 import ./folder
 import ./keys { Key, Range }
 import ./layer { Layer, flatten, newest_entry }
-import ./manifest { Run }
+import ./manifest { Pending, Run }
+import ./pending { withdrawals_for }
 import ./scans { Cell }
 
 // Returns the first window of `rest`.
@@ -23,6 +24,7 @@ fn first_window(runs: [Run], rest: Range) -> Range {
 // left.
 pub type Merge {
   pub readonly runs: [Run],
+  pub readonly pending: [Pending],
   pub readonly start: Key,
   pub readonly end: Key,
   loaded: Map<Size, Layer>,  // By position in `runs`.
@@ -30,15 +32,16 @@ pub type Merge {
   claim @start <= @end
   claim every at, layer in @loaded { at < @runs.size and layer.lies_in(@runs[at].range) }
 
-pub fn Merge.new(runs: [Run], range: Range) -> Merge {
-  Merge { runs, start: range.start, end: range.end, loaded: Map() }
+pub fn Merge.new(runs: [Run], pending: [Pending], range: Range) -> Merge {
+  Merge { runs, pending, start: range.start, end: range.end, loaded: Map() }
 }
 
 pub fn Merge.is_done(self) -> Bool { @start == @end }
 
-// The layers that are in memory are those of their runs.
+// The layers that are in memory are those of their runs, and the same withdrawals are pending.
 pub spec fn Merge.is_from(self, contents: Contents) -> Bool {
-  every at, layer in @loaded { contents.layers.get(@runs[at].file) == layer }
+  contents.pending == @pending
+    and every at, layer in @loaded { contents.layers.get(@runs[at].file) == layer }
 }
 
 // Returns the next window, and the layer that the runs make there.
@@ -74,7 +77,7 @@ pub fn Merge.next(edit self, dir: Path) -> (Range, Layer) {
 
     if not run.range.overlaps(window) { continue }
     layer = @loaded.get_or_insert_by(at, () => folder.read_run(dir, run))
-    parts.push(layer.within(window))
+    parts.push(layer.within(window).erased_by(withdrawals_for(@pending, run)))
     if run.range.end <= window.end { _ = @loaded.swap_remove(at) }
   }
 

@@ -16,7 +16,7 @@ test "a merge keeps only one run of a level in memory" {
 
   runs = folder.read_manifest("db").runs
   expect runs.map(run => run.level) == [1, 1, 1, 1]
-  var merge = Merge.new(runs, everything)
+  var merge = Merge.new(runs, [], everything)
   while not merge.is_done() {
     _ = merge.next("db")
     expect merge.loaded.size <= 1

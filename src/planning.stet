@@ -12,8 +12,9 @@ import ./scans { Cell }
 const max_top_runs = 4
 
 // A compaction. It takes the runs that overlap `range` at the levels from `source` to `target`, and
-// replaces them with new runs at `target`.
-pub data Plan { source: Size, target: Size, range: Range } where source < target
+// replaces them with new runs at `target`. A full one has to leave no hidden reading.
+pub data Plan { source: Size, target: Size, range: Range, is_full: Bool = false }
+  where source < target
 
 pub fn Plan.takes(self, run: Run) -> Bool {
   @source <= run.level <= @target and run.range.overlaps(@range)
@@ -61,7 +62,7 @@ pub fn all_levels(runs: Runs) -> Plan? {
   }
 
   range = try span_of(runs)
-  Plan { source: 0, target: max(runs[0].level, 1), range }
+  Plan { source: 0, target: max(runs[0].level, 1), range, is_full: true }
 }
 
 // Each level below 0 has room for `growth` times as much as the one above it.

@@ -7,6 +7,7 @@ import ./keys { Hours, Key, Range }
 import ./layer { Layer }
 import ./manifest { Extent, Manifest, Sizes }
 import ./merging { Merge }
+import ./pending { with_pending, without_spent_pending }
 import ./planning
 import ./scans { Scan, in_order }
 
@@ -69,11 +70,11 @@ pub fn read<E>(dir: Path, range: Range, hours: Hours, receive: fn([Scan]) fails 
   _lock = folder.lock_for_reading(dir)
   manifest = folder.read_manifest(dir)
   logged = folder.read_log(dir, manifest.log)
-  var merge = Merge.new(manifest.runs, range)
+  var merge = Merge.new(manifest.runs, manifest.pending, range)
   while not merge.is_done() {
     invariant is_delivered_up_to(merge.start, range)  // So no key is skipped or repeated.
     invariant every contents: Contents {
-      if contents.matches_files() { merge.is_from(contents) }
+      if contents.matches_files() { merge.is_from(contents.seen_by(manifest)) }
     }
 
     (window, merged) = merge.next(dir)
@@ -81,7 +82,8 @@ pub fn read<E>(dir: Path, range: Range, hours: Hours, receive: fn([Scan]) fails 
   }
 }
 
-// Writes the log out as a run at level 0, and starts an empty log.
+// Writes the log out as a run at level 0, and starts an empty log. Its selective withdrawals go to
+// the manifest instead.
 fn flush(dir: Path, edit manifest: Manifest) {
   proved require manifest.is_well_numbered()
   claim if succeeds { manifest.is_well_numbered() }
@@ -92,10 +94,16 @@ fn flush(dir: Path, edit manifest: Manifest) {
 
   logged = folder.read_log(dir, manifest.log)
   if logged.entry_count() == 0 { return }
-  run = folder.write_run(dir, manifest.take_number(), 0, logged)
+  manifest = with_pending(manifest, logged.selective)
+  rest = logged.without_selective()
+  if rest.entry_count() > 0 {
+    run = folder.write_run(dir, manifest.take_number(), 0, rest)
 
-  // allow(slow-guard): one pass over the list costs far less than saving it.
-  manifest.runs = manifest.runs + [run]
+    // allow(slow-guard): one pass over the list costs far less than saving it.
+    manifest.runs = manifest.runs + [run]
+  }
+
+  manifest = without_spent_pending(manifest)
   manifest.log = Extent { number: manifest.take_number() }
   manifest.logged_entries = 0
   folder.save_manifest(dir, manifest)

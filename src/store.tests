@@ -18,6 +18,8 @@ fn scans_in(range: Range) -> List<Scan> {
 
 fn runs() -> List<Run> { folder.read_manifest("db").runs }
 
+fn pending_count() -> Int { folder.read_manifest("db").pending.size }
+
 type SmallSize = Int where 1 <= it <= 4
 type SmallLevel = Int where 0 <= it <= 3
 type Step = change(Write) | compact_level(SmallLevel) | compact_all
@@ -32,7 +34,7 @@ fn take_step(edit model: Model, step: Step) {
     :compact_level(level) => compact("db", level)
     :compact_all => {
       compact("db")
-      expect runs().all(run => run.withdrawal_count == 0)
+      expect runs().all(run => run.withdrawal_count == 0) and pending_count() == 0
       expect runs().sum(run => run.scan_count) == model.read().size
     }
   }
@@ -108,6 +110,44 @@ test "a withdrawal is kept until it reaches the scans that it hides, and then di
 
   take_step(edit model, :compact_level(2))
   expect runs().map(run => (run.level, run.scan_count, run.withdrawal_count)) == [(3, 3, 0)]
+}
+
+const all_slots = Stretch { a: 0, b: 11 }
+
+test "a withdrawal by hours draws no old run into a merge, and is kept until they're all rewritten" {
+  create("db")
+  var model = Model.new()
+  for slot in [0, 4] {
+    take_step(edit model, :change(:load([slot, slot + 1])))
+    take_step(edit model, :compact_level(0))
+  }
+
+  old_runs = runs()
+  take_step(edit model, :change(:withdraw_some(all_slots, Times { since: 1 }, :moisture)))
+  take_step(edit model, :change(:load([9])))
+  take_step(edit model, :compact_level(0))
+  expect runs()[..2] == old_runs
+
+  for slot in [0, 4] {
+    expect pending_count() == 1
+    take_step(edit model, :change(:load([slot])))
+    take_step(edit model, :compact_level(0))
+  }
+
+  expect pending_count() == 0
+}
+
+test "a lone run is moved with its withdrawal pending, but a full compaction rewrites it" {
+  create("db")
+  var model = Model.new()
+  take_step(edit model, :change(:load([0, 1])))
+  take_step(edit model, :compact_all)
+  file = runs()[0].file
+  take_step(edit model, :change(:withdraw_some(all_slots, Times { since: 1 }, none)))
+  take_step(edit model, :compact_level(1))
+  expect runs().map(run => (run.file, run.level)) == [(file, 2)] and pending_count() == 1
+  take_step(edit model, :compact_all)
+  expect runs().map(run => run.scan_count) == [1]
 }
 
 test "a merge cuts its output into runs of the store's size" {
