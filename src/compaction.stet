@@ -5,7 +5,7 @@ import ./keys { Range }
 import ./layer { Entry, Layer }
 import ./manifest { Manifest, Run }
 import ./merging { Merge }
-import ./pending { without_spent_pending }
+import ./pending { discard_spent_pending }
 import ./planning { Plan }
 import ./range_set { covers }
 import ./scans { Cell }
@@ -154,7 +154,7 @@ fn write_outputs(dir: Path, edit manifest: Manifest, plan: Plan) -> List<Run> {
 }
 
 // Lists the outputs in place of the plan's inputs. Inside `carry_out`, this is very slow to prove.
-fn with_outputs(manifest: Manifest, plan: Plan, outputs: [Run]) -> Manifest {
+fn with_outputs(take manifest: Manifest, plan: Plan, outputs: [Run]) -> Manifest {
   proved require plan.keeps_order(manifest.runs)
   proved require every run in outputs { run.level == plan.target }
 
@@ -172,7 +172,8 @@ pub fn carry_out(dir: Path, edit manifest: Manifest, plan: Plan) {
   claim before folder.read_run_bytes(_, file) { plan.takes_any(old manifest.runs, [file]) }
 
   outputs = write_outputs(dir, edit manifest, plan)
-  manifest = without_spent_pending(with_outputs(manifest, plan, outputs))
+  manifest = with_outputs(manifest, plan, outputs)
+  discard_spent_pending(edit manifest)
   folder.save_manifest(dir, manifest)
   folder.remove_unused_files(dir)
 }

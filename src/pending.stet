@@ -6,22 +6,22 @@ import ./scans { Cell }
 import ./withdrawals { Withdrawal, any_takes }
 
 // Makes the withdrawals apply to every run that's listed now, and to none that's written later.
-pub fn with_pending(manifest: Manifest, withdrawals: [Withdrawal]) -> Manifest {
+pub fn add_pending(edit manifest: Manifest, withdrawals: [Withdrawal]) {
   proved require manifest.is_well_numbered()
-  claim result == Manifest { ..manifest, pending: result.pending } and result.is_well_numbered()
+  claim manifest == Manifest { ..old manifest, pending: manifest.pending } and manifest.is_well_numbered()
   claim every contents: Contents {
     every cell: Cell {
-      now = contents.seen_by(result).of_runs(manifest.runs, cell)
+      now = contents.seen_by(manifest).of_runs(manifest.runs, cell)
       if any_takes(withdrawals, cell) {
         now.shown() is none
       } else {
-        now == contents.seen_by(manifest).of_runs(manifest.runs, cell)
+        now == contents.seen_by(old manifest).of_runs(manifest.runs, cell)
       }
     }
   }
 
   added = withdrawals.map(withdrawal => Pending { withdrawal, first_spared: manifest.next_number })
-  Manifest { ..manifest, pending: manifest.pending + added }
+  manifest.pending.extend(added)
 }
 
 // Returns the withdrawals that have to be applied to this run.
@@ -34,15 +34,15 @@ pub fn withdrawals_for(pending: [Pending], run: Run) -> List<Withdrawal> {
 }
 
 // Discards the pending withdrawals that apply to no run, at any level.
-pub fn without_spent_pending(manifest: Manifest) -> Manifest {
-  claim result == Manifest { ..manifest, pending: result.pending }
-  claim if manifest.is_well_numbered() { result.is_well_numbered() }
+pub fn discard_spent_pending(edit manifest: Manifest) {
+  claim manifest == Manifest { ..old manifest, pending: manifest.pending }
+  claim if (old manifest).is_well_numbered() { manifest.is_well_numbered() }
   claim every contents: Contents {
     every cell: Cell {
-      contents.reading_at(result, cell) == contents.reading_at(manifest, cell)
+      contents.reading_at(manifest, cell) == contents.reading_at(old manifest, cell)
     }
   }
 
   needed = manifest.pending.filter(one => manifest.runs.any(run => one.applies_to(run)))
-  Manifest { ..manifest, pending: needed }
+  manifest.pending = needed
 }

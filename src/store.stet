@@ -7,7 +7,7 @@ import ./keys { Hours, Key, Range }
 import ./layer { Layer }
 import ./manifest { Extent, Manifest, Sizes }
 import ./merging { Merge }
-import ./pending { with_pending, without_spent_pending }
+import ./pending { add_pending, discard_spent_pending }
 import ./planning
 import ./scans { Scan, in_order }
 
@@ -94,7 +94,7 @@ fn flush(dir: Path, edit manifest: Manifest) {
 
   logged = folder.read_log(dir, manifest.log)
   if logged.entry_count() == 0 { return }
-  manifest = with_pending(manifest, logged.selective)
+  add_pending(edit manifest, logged.selective)
   rest = logged.without_selective()
   if rest.entry_count() > 0 {
     run = folder.write_run(dir, manifest.take_number(), 0, rest)
@@ -103,7 +103,7 @@ fn flush(dir: Path, edit manifest: Manifest) {
     manifest.runs = manifest.runs + [run]
   }
 
-  manifest = without_spent_pending(manifest)
+  discard_spent_pending(edit manifest)
   manifest.log = Extent { number: manifest.take_number() }
   manifest.logged_entries = 0
   folder.save_manifest(dir, manifest)
