@@ -30,6 +30,13 @@ test "a read gives the scans that are in both its range and its hours" {
   })
 }
 
+fn expect_refused(command: Str) {
+  status = output_of("status db")
+  ended = run_command(command)
+  expect ended.exit_code == 2 and ended.stdout == ""
+  expect output_of("read db") == stored and output_of("status db") == status
+}
+
 test "bad hours are refused" {
   hours = each(
     "--since noon",
@@ -39,8 +46,103 @@ test "bad hours are refused" {
     "--since 2016-12-31T23:59:60Z",
     "--since 2027-01-06T08:00:00.000001Z --until 2027-01-06T08:00:00Z",
   )
+  with_store(() => expect_refused("{each("read", "withdraw")} db 7 {hours}"))
+}
+
+test "a withdrawal needs FROM or both times, and one sensor that exists" {
+  arguments = each(
+    "",
+    "--only moisture",
+    "--since 2027-01-06T08:00:00Z",
+    "--until 2027-01-06T08:03:00Z --only thickness",
+    "7 --only both",
+    "7 --only Moisture",
+    "7 --only=",
+    "7 --only",
+    "7 --only moisture --only thickness",
+  )
+  with_store(() => expect_refused("withdraw db {arguments}"))
+}
+
+test "hours reach the first and last possible scans" {
+  (first, last) = ("0000-01-01T00:00:00.000Z", "9999-12-31T23:59:59.999999Z")
   with_store(() => {
-    ended = run_command("read db 7 {hours}")
-    expect ended.exit_code == 2 and ended.stdout == ""
+    _ = output_of("load db", "0,{first},1,2\n9223372036854775807,{last},3,4\n")
+    _ = output_of("compact db")
+    _ = output_of("withdraw db --since {first} --until {last}")
+    _ = output_of(each("status db", "compact db --level 0", "compact db"))
+    expect output_of("read db") == heading
+  })
+}
+
+test "each sensor is withdrawn for its own hours, and corrected alone" {
+  faulty = """
+    7,2027-01-06T08:09:59.999999Z,6.4,104.2
+    7,2027-01-06T08:10:00Z,41.9,104.5
+    7,2027-01-06T08:30:00Z,43,104.1
+    8,2027-01-06T08:50:00Z,42.2,103.9
+    8,2027-01-06T09:00:00Z,42.4,250
+    8,2027-01-06T09:10:00Z,42.5,251
+    8,2027-01-06T09:20:00Z,42.6,252
+    3,2027-01-06T09:40:00Z,44,103.7
+    3,2027-01-06T09:40:00.000001Z,6.6,103.6
+    9,2027-01-06T11:00:00Z,6.1,
+    9,2027-01-06T11:00:00Z,,103.3
+    9,2027-01-06T11:00:30Z,0,
+
+    """
+  corrections = """
+    7,2027-01-06T08:30:00Z,6.5,
+    8,2027-01-06T08:50:00Z,,103.8
+    8,2027-01-06T09:10:00Z,6.7,
+    5,2027-01-06T08:45:00Z,6.2,104
+    3,2027-01-06T09:40:00.000001Z,,103.5
+    8,2027-01-06T09:20:00Z,,
+    8,2027-01-06T09:00:00Z,6.8,104
+
+    """
+  scenarios.run(main.main, autostart: false, () => {
+    _ = output_of("create mill --run-size 2 --growth 2")
+    expect output_of("load mill --batch 4", faulty)
+      == [4, 8, 12].map(n => "stored {n} scans, through line {n}\n").join("")
+    hours = "--since 2027-01-06T09:10:00+01:00 --until 2027-01-06T09:40:00Z"
+    expect output_of("withdraw mill {hours} --only moisture") == "withdrawn\n"
+    expect output_of("withdraw mill 7 8 --since 2027-01-06T09:00:00Z --only thickness")
+      == "withdrawn\n"
+
+    load = run_command("load mill", input: corrections)
+    expect load.exit_code == 1 and load.stdout == "stored 5 scans, through line 5\n"
+    expect load.stderr == "historian: line 6: a row needs a moisture, a thickness or both\n"
+    slip = run_command("withdraw mill --since 2027-01-06T08:00:00Z --only thickness")
+    expect slip.exit_code == 2 and slip.stdout == ""
+
+    printed = output_of("read mill")
+    expect printed == """
+      reel,time,moisture,thickness
+      3,2027-01-06T09:40:00.000Z,,103.7
+      3,2027-01-06T09:40:00.000001Z,6.6,103.5
+      5,2027-01-06T08:45:00.000Z,6.2,104
+      7,2027-01-06T08:09:59.999999Z,6.4,104.2
+      7,2027-01-06T08:10:00.000Z,,104.5
+      7,2027-01-06T08:30:00.000Z,6.5,104.1
+      8,2027-01-06T08:50:00.000Z,,103.8
+      8,2027-01-06T09:10:00.000Z,6.7,
+      9,2027-01-06T11:00:00.000Z,6.1,103.3
+      9,2027-01-06T11:00:30.000Z,0,
+
+      """
+    expect output_of("read mill --since 2027-01-06T08:30:00Z --until 2027-01-06T09:40:00Z") == """
+      reel,time,moisture,thickness
+      3,2027-01-06T09:40:00.000Z,,103.7
+      5,2027-01-06T08:45:00.000Z,6.2,104
+      7,2027-01-06T08:30:00.000Z,6.5,104.1
+      8,2027-01-06T08:50:00.000Z,,103.8
+      8,2027-01-06T09:10:00.000Z,6.7,
+
+      """
+
+    _ = output_of("create second")
+    _ = output_of("load second", printed)
+    expect output_of("read second") == printed
   })
 }

@@ -9,9 +9,8 @@ import ./keys { Hours, Range, everything }
 import ./layer { Layer }
 import ./manifest { Extent, Sizes }
 import ./notation { Mistake, ScanParser }
-import ./scans { Scan }
+import ./scans { Scan, Sensor }
 import ./store
-import ./withdrawals { Withdrawal }
 
 // The claims on these four cover every manifest that's saved.
 claim never uses folder.save_manifest except [
@@ -43,7 +42,7 @@ type Command =
   | create(store: cli.File, Sizes)  // make an empty store in a folder
   | load(store: cli.File, file: cli.File?, Load)  // add scans from CSV, or standard input
   | read(store: cli.File, from: Text?, to: Text?, Read)  // print a range as CSV, or everything
-  | withdraw(store: cli.File, from: Text, to: Text?)  // remove the scans that a range has now
+  | withdraw(store: cli.File, from: Text?, to: Text?, Withdraw)  // remove readings for good
   | compact(store: cli.File, Compact)  // merge the runs, and free what's withdrawn or replaced
   | status(store: cli.File)  // show what the log and each level hold
 
@@ -62,6 +61,19 @@ data Read {
 }
 
 Read is cli.Cli { since as "--since TIME", until as "--until TIME" }
+
+data Withdraw {
+  since: Text?,     // only scans from this time on. With no FROM, give both times
+  until: Text?,     // only scans up to and including this time
+  only: OneSensor,  // withdraw just this measurement, and keep the other
+}
+
+Withdraw is cli.Cli {
+  since as "--since TIME", until as "--until TIME", only as "--only"
+}
+
+// As an optional, the last of two would win, and the first sensor's readings would stay.
+type OneSensor = List<Sensor> where it.size <= 1, "can be given only once"
 
 data Compact {
   level: Size?,  // only merge level N into the next
@@ -197,9 +209,10 @@ fn execute(command: Command) {
       range = if from is some(first) { notation.parse_range(first, to) } else { everything }
       print_scans(dir.path(), range, notation.parse_hours(options.since, options.until))
     }
-    :withdraw(dir, from, to) => {
-      withdrawal = Layer.of_withdrawal(Withdrawal { range: notation.parse_range(from, to) })
-      write_and_acknowledge(dir.path(), withdrawal, "withdrawn")
+    :withdraw(dir, from, to, options) => {
+      hours = notation.parse_hours(options.since, options.until)
+      withdrawal = notation.parse_withdrawal(from, to, hours, options.only.first())
+      write_and_acknowledge(dir.path(), Layer.of_withdrawal(withdrawal), "withdrawn")
       store.maintain(dir.path())
     }
     :compact(dir, options) => store.compact(dir.path(), options.level)

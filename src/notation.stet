@@ -2,8 +2,9 @@
 // REEL@TIME.
 import csv
 import time
-import ./keys { Hours, Key, Range, Reel, end_of_time, start_of_time }
-import ./scans { Measurement, Scan }
+import ./keys { Hours, Key, Range, Reel, end_of_time, everything, start_of_time }
+import ./scans { Measurement, Scan, Sensor }
+import ./withdrawals { Withdrawal }
 
 const columns: List<Text> = ["reel", "time", "moisture", "thickness"]
 
@@ -19,6 +20,7 @@ pub table Mistake | message: LogLine {
   no_measurement  | "a row needs a moisture, a thickness or both"
   backward_range  | "the range ends before it begins"
   backward_hours  | "--since is later than --until"
+  open_withdrawal | "a withdrawal needs FROM, or else both --since and --until"
 }
 
 fn parse_reel(text: Str) -> Reel {
@@ -101,4 +103,17 @@ pub fn parse_hours(since: Str?, until: Str?) -> Hours {
   (first, last) = (since.map(text => parse_time(text)), until.map(text => parse_time(text)))
   if first is some(start) and last is some(end) and start > end { fail Mistake.backward_hours }
   Hours { since: first, until: last }
+}
+
+// With no `from`, the withdrawal is of those hours on every reel.
+pub fn parse_withdrawal(from: Str?, to: Str?, hours: Hours, only: Sensor?) -> Withdrawal {
+  // Leaving something out can't empty the store.
+  claim if from is none { fails == (hours.since is none or hours.until is none) }
+
+  if from is some(first) {
+    return Withdrawal { range: parse_range(first, to), hours, only }
+  }
+
+  if hours.since is none or hours.until is none { fail Mistake.open_withdrawal }
+  Withdrawal { range: everything, hours, only }
 }

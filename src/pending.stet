@@ -8,7 +8,8 @@ import ./withdrawals { Withdrawal, any_takes }
 // Makes the withdrawals apply to every run that's listed now, and to none that's written later.
 pub fn add_pending(edit manifest: Manifest, withdrawals: [Withdrawal]) {
   proved require manifest.is_well_numbered()
-  claim manifest == Manifest { ..old manifest, pending: manifest.pending } and manifest.is_well_numbered()
+  claim manifest == Manifest { ..old manifest, pending: manifest.pending }
+    and manifest.is_well_numbered()
   claim every contents: Contents {
     every cell: Cell {
       now = contents.seen_by(manifest).of_runs(manifest.runs, cell)
