@@ -195,6 +195,10 @@ fn print_status(dir: Path) {
     report.add("level {runs[0].level}: {counts.join(", ")}\n")
   }
 
+  if not manifest.pending.is_empty() {
+    report.add("pending: {manifest.pending.size.with_noun("withdrawal", "withdrawals")}\n")
+  }
+
   io.write_stdout(report)
 }
 

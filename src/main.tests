@@ -116,6 +116,20 @@ test "status follows a withdrawal down the levels" {
   })
 }
 
+test "status shows a withdrawal by hours until a full compaction has carried it out" {
+  with_store(() => {
+    for command in ["load db scans.csv", "compact db"] { _ = output_of(command) }
+    _ = output_of("withdraw db 7 --only moisture")
+    _ = output_of("withdraw db 7 8 --until 2027-01-06T08:00:00Z --only thickness")
+    expect levels() == ["log: 2 entries", "level 1: 1 run, 4 scans, 0 withdrawals"]
+    _ = output_of("compact db --level 0")
+    expect levels()
+      == ["log: 0 entries", "level 1: 1 run, 4 scans, 0 withdrawals", "pending: 2 withdrawals"]
+    _ = output_of("compact db")
+    expect levels() == ["log: 0 entries", "level 1: 1 run, 3 scans, 0 withdrawals"]
+  })
+}
+
 test "a load stops at a bad line, and keeps what came before it" {
   with_store(() => {
     expect run_command("load db", input: row(1, 0, 5) + "\n1,2\n" + row(1, 1, 5)) == CommandResult {
