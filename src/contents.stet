@@ -107,3 +107,10 @@ pub proof fn Contents.joins(self, older: [Run], newer: [Run], cell: Cell) {
 
   if not newer.is_empty() { @joins(older, newer[..newer.size - 1], cell) }
 }
+
+pub proof fn Contents.agrees_with(self, other: Contents, runs: [Run], cell: Cell) {
+  require every run in runs { @of_run(run, cell) == other.of_run(run, cell) }
+  claim @of_runs(runs, cell) == other.of_runs(runs, cell)
+
+  if not runs.is_empty() { @agrees_with(other, runs[..runs.size - 1], cell) }
+}

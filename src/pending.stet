@@ -46,4 +46,19 @@ pub fn discard_spent_pending(edit manifest: Manifest) {
 
   needed = manifest.pending.filter(one => manifest.runs.any(run => one.applies_to(run)))
   manifest.pending = needed
+
+  prove every contents: Contents {
+    every cell: Cell {
+      contents.seen_by(manifest).of_runs(manifest.runs, cell)
+        == contents.seen_by(old manifest).of_runs(manifest.runs, cell)
+    }
+  } by {
+    prove every run in manifest.runs {
+      if run.range.has(cell.key) {
+        is_erased(manifest.pending, run, cell) == is_erased(old manifest.pending, run, cell)
+      }
+    }
+
+    contents.seen_by(manifest).agrees_with(contents.seen_by(old manifest), manifest.runs, cell)
+  }
 }

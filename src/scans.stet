@@ -71,7 +71,26 @@ pub fn sort_scans(scans: [Scan]) -> List<Scan> {
     }
   }
 
+  prove every cell: Cell { reading_in(sorted, cell) == reading_in(scans, cell) } by {
+    last_reading_wins(scans, cell)
+    last_reading_wins(sorted, cell)
+  }
+
   latest
+}
+
+spec fn is_last_to_fill(scans: [Scan], at: Int, cell: Cell) -> Bool {
+  require 0 <= at < scans.size
+
+  scans[at].fills(cell) and every later in at + 1..scans.size { not scans[later].fills(cell) }
+}
+
+proof fn last_reading_wins(scans: [Scan], cell: Cell) {
+  claim reading_in(scans, cell) is none or any at in 0..scans.size {
+    is_last_to_fill(scans, at, cell) and reading_in(scans, cell) == scans[at].reading(cell.sensor)
+  }
+
+  if not scans.is_empty() { last_reading_wins(scans[..scans.size - 1], cell) }
 }
 
 // Merges two lists of scans. Where both have a reading, the newer one is kept.

@@ -9,7 +9,7 @@ import ./manifest { Extent, Manifest, Sizes }
 import ./merging { Merge }
 import ./pending { add_pending, discard_spent_pending }
 import ./planning
-import ./scans { Scan, in_order }
+import ./scans { Cell, Scan, in_order }
 
 pub fn create(dir: Path, sizes: Sizes = Sizes {}) { folder.create(dir, Manifest { sizes }) }
 
@@ -82,6 +82,26 @@ pub fn read<E>(dir: Path, range: Range, hours: Hours, receive: fn([Scan]) fails 
   }
 }
 
+// Writes a layer as the newest run, unless it's empty. No withdrawal that's pending applies to it.
+fn add_top_run(dir: Path, edit manifest: Manifest, layer: Layer) {
+  proved require manifest.is_well_numbered()
+  claim manifest.is_well_numbered()
+  claim every contents: Contents {
+    if succeeds and contents.matches_files() {
+      every cell: Cell {
+        older = contents.seen_by(old manifest).of_runs(old manifest.runs, cell)
+        contents.seen_by(manifest).of_runs(manifest.runs, cell) == layer.entry(cell).over(older)
+      }
+    }
+  }
+
+  if layer.entry_count() == 0 { return }
+  run = folder.write_run(dir, manifest.take_number(), 0, layer)
+
+  // allow(slow-guard): one pass over the list costs far less than saving it.
+  manifest.runs = manifest.runs + [run]
+}
+
 // Writes the log out as a run at level 0, and starts an empty log. Its selective withdrawals go to
 // the manifest instead.
 fn flush(dir: Path, edit manifest: Manifest) {
@@ -95,17 +115,11 @@ fn flush(dir: Path, edit manifest: Manifest) {
   logged = folder.read_log(dir, manifest.log)
   if logged.entry_count() == 0 { return }
   add_pending(edit manifest, logged.selective)
-  rest = logged.without_selective()
-  if rest.entry_count() > 0 {
-    run = folder.write_run(dir, manifest.take_number(), 0, rest)
-
-    // allow(slow-guard): one pass over the list costs far less than saving it.
-    manifest.runs = manifest.runs + [run]
-  }
-
-  discard_spent_pending(edit manifest)
+  add_top_run(dir, edit manifest, logged.without_selective())
   manifest.log = Extent { number: manifest.take_number() }
   manifest.logged_entries = 0
+  prove only_rearranges(manifest, old manifest)
+  discard_spent_pending(edit manifest)
   folder.save_manifest(dir, manifest)
 }
 
