@@ -1,7 +1,7 @@
 // These tests run the real command on a simulated machine.
 import server/scenarios { CommandResult, read_file, run_command, start_command, becomes_true }
 import ./commands { heading, output_of, row }
-import ./samples { Slot, Stretch }
+import ./samples { Model, Row, Stretch, Times }
 
 with scenarios
 
@@ -44,8 +44,14 @@ test "the first and last possible scans are read, compacted and withdrawn" {
 }
 
 type Few = Int where 1 <= it <= 3
-type Slots = List<Slot> where it.size <= 8
-type Action = load(Slots, Few) | withdraw(Stretch) | compact(Few)
+type Rows = List<Row> where it.size <= 8
+
+type Action =
+  | load(Rows, Few)
+  | withdraw(Stretch)
+  | withdraw_some(Stretch?, Times, Sensor?)
+  | compact(Few)
+
 type Actions = List<Action> where it.size <= 10
 
 // Here a slot's times are a minute apart. A whole reel's end is named by just the reel.
@@ -56,39 +62,70 @@ fn range_arguments(stretch: Stretch) -> Text {
   "{from / 4}{from_time} {to / 4}{to_time}"
 }
 
+fn hours_arguments(times: Times) -> Text {
+  (since, until) = times.ends()
+  var arguments = ""
+  if since is some(minute) { arguments.add(" --since 2027-01-06T09:0{minute}:00+01:00") }
+  if until is some(minute) { arguments.add(" --until 2027-01-06T08:0{minute}:00Z") }
+  arguments
+}
+
+fn rows_of(scans: [Scan]) -> Text {
+  var rows = ""
+  for scan in scans {
+    rows.add("{scan.key.reel},2027-01-06T08:0{scan.key.time.micros()}:00.000Z")
+    for reading in [scan.moisture, scan.thickness] {
+      rows.add(",")
+      if reading is some(value) { rows.add(value.text().without_trailing_zeros()) }
+    }
+
+    rows.add("\n")
+  }
+
+  rows
+}
+
+fn act(edit model: Model, action: Action) {
+  match action {
+    :load(rows, batch) => _ = output_of("load db --batch {batch}", rows_of(model.load(rows)))
+    :withdraw(stretch) => {
+      _ = model.write(:withdraw(stretch))
+      _ = output_of("withdraw db {range_arguments(stretch)}")
+    }
+    :withdraw_some(stretch, times, only) => {
+      var command = "withdraw db{hours_arguments(times)}"
+      if only is some(sensor) { command.add(" --only {sensor.name}") }
+      if stretch is some(range) { command.add(" {range_arguments(range)}") }
+      if stretch is none and (times.since is none or times.until is none) {
+        expect run_command(command).exit_code == 2
+        return
+      }
+
+      _ = model.write(:withdraw_some(stretch else Stretch { a: 0, b: 11 }, times, only))
+      _ = output_of(command)
+    }
+    :compact(level) => _ = output_of("compact db --level {level - 1}")
+  }
+}
+
 // The proofs start at the store, so this covers the way from a command line to it, and back.
-test "the command prints what a plain list of rows has" (actions: Actions, window: Stretch) {
+test "the command prints what a plain list of rows has" (
+  actions: Actions,
+  window: Stretch,
+  times: Times,
+) {
   set_time_limit(120s)
   scenarios.run(main, autostart: false, () => {
     _ = output_of("create db --run-size 2 --growth 2")
-    var rows = List.filled(12, Text("")), loaded = 0
+    var model = Model.new()
     for action in actions {
-      match action {
-        :load(slots, batch) => {
-          var input = ""
-          for slot in slots {
-            loaded += 1
-            rows[slot] = row(slot / 4, slot % 4, loaded)
-            input.add(rows[slot])
-          }
-
-          _ = output_of("load db --batch {batch}", input)
-        }
-        :withdraw(stretch) => {
-          for slot in 0..12 {
-            if stretch.has(slot) { rows[slot] = "" }
-          }
-
-          _ = output_of("withdraw db {range_arguments(stretch)}")
-        }
-        :compact(level) => _ = output_of("compact db --level {level - 1}")
-      }
-
-      expect output_of("read db") == heading + rows.join("")
+      act(edit model, action)
+      expect output_of("read db") == heading + rows_of(model.read())
     }
 
-    in_window = rows[min(window.a, window.b)..=max(window.a, window.b)]
-    expect output_of("read db {range_arguments(window)}") == heading + in_window.join("")
+    expect output_of("read db {range_arguments(window)}") == heading + rows_of(model.read(window))
+    expect output_of("read db {range_arguments(window)}{hours_arguments(times)}")
+      == heading + rows_of(model.read(window, times))
   })
 }
 

@@ -52,3 +52,22 @@ test "an old store reads the same, with withdrawals in its log and its runs" {
     expect output_of("read db") == rows
   })
 }
+
+test "an old store takes withdrawals by hours, and rows with one measurement" {
+  moment = "2027-01-06T08:01:00Z"
+  with_old_store(() => {
+    _ = output_of("withdraw db --since {moment} --until {moment} --only moisture")
+    _ = output_of("load db", "2,2027-01-06T08:00:00Z,6,\n3,2027-01-06T08:00:00Z,,103\n")
+    _ = output_of(each("status db", "compact db", "compact db --level 0"))
+    expect output_of("read db") == """
+      reel,time,moisture,thickness
+      1,2027-01-06T08:00:00.000Z,5,104.5
+      1,2027-01-06T08:01:00.000Z,,104.5
+      2,2027-01-06T08:00:00.000Z,6,
+      2,2027-01-06T08:01:00.000Z,,104.5
+      3,2027-01-06T08:00:00.000Z,,103
+      4,2027-01-06T08:01:00.000Z,,104.5
+
+      """
+  })
+}

@@ -105,12 +105,18 @@ pub fn Model.write(edit self, write: Write) -> Layer {
   }
 }
 
-pub fn Model.read(self, stretch: Stretch = Stretch { a: 0, b: 11 }) -> List<Scan> {
+pub fn Model.read(
+  self,
+  stretch: Stretch = Stretch { a: 0, b: 11 },
+  times: Times = Times {},
+) -> List<Scan> {
   var scans = List<Scan>()
   for slot in 0..12 {
     (moisture, thickness) = (@moistures[slot], @thicknesses[slot])
     if moisture is none and thickness is none { continue }
-    if stretch.has(slot) { scans.push(Scan { key: key_at(slot), moisture, thickness }) }
+    if stretch.has(slot) and times.has(slot) {
+      scans.push(Scan { key: key_at(slot), moisture, thickness })
+    }
   }
 
   scans
