@@ -8,6 +8,9 @@ pub fn row(reel: Int, minute: Int, moisture: Int) -> Text {
   "{reel},2027-01-06T08:{minute.zero_pad(2)}:00.000Z,{moisture},104.5\n"
 }
 
+// The hours of every `row` whose minute is 0.
+pub const minute_0 = "--since 2027-01-06T08:00:00Z --until 2027-01-06T08:00:59Z"
+
 // Runs a command that has to succeed, and returns what it printed.
 pub fn output_of(arguments: Str, input: Str = "") -> Text {
   ended = run_command(arguments, input: input)

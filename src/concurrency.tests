@@ -1,7 +1,7 @@
 // These tests run several commands on one store at the same time.
 import tasks
 import server/scenarios { check_concurrent, run_command }
-import ./commands { heading, output_of, row }
+import ./commands { heading, minute_0, output_of, row }
 import ./main
 
 with scenarios
@@ -20,6 +20,19 @@ test "two commands at once act as if one ran after the other" {
   commands = ["load db new.csv", "withdraw db 2 3", "compact db", "read db"]
   (first, second) = (commands[each(0..4)], commands[each(0..4)])
   with_busy_store(() => check_concurrent(first, second, reads: ["read db"]))
+}
+
+test "a withdrawal by hours and another command act as if one ran after the other" {
+  set_time_limit(300s)
+  withdrawal = "withdraw db {minute_0} --only moisture"
+  other = each("load db new.csv", "compact db", "read db {minute_0}")
+  with_busy_store(() => {
+    if each(true, false) {
+      check_concurrent(withdrawal, other, reads: ["read db"])
+    } else {
+      check_concurrent(other, withdrawal, reads: ["read db"])
+    }
+  })
 }
 
 test "of two commands that create one store, just one succeeds" {

@@ -6,7 +6,7 @@ import server/scenarios {
   CommandResult, becomes_true, check_all_or_nothing, main_host, read_file_bytes, remove_file,
   run_command, set_disk_fault, start_command, write_file,
 }
-import ./commands { heading, output_of, row }
+import ./commands { heading, minute_0, output_of, row }
 import ./main
 import ./manifest { Manifest, Run }
 import ./notation
@@ -152,6 +152,25 @@ test "once the run is put back, the next load, withdrawal or compaction catches 
     _ = output_of(command)
     expect is_caught_up() and read_file_bytes("mill/{casualty.name}") is none
     expect output_of("read mill 1 8") == backlog
+  })
+}
+
+test "readings in a damaged run are withdrawn by hours, and corrected one at a time" {
+  with_backlog(casualty => {
+    expect run_command("withdraw mill {minute_0} --only moisture")
+      == CommandResult { exit_code: 3, stdout: "withdrawn\n", stderr: warning }
+
+    // Both scans are in the damaged run. The other rows set off flushes and merges.
+    corrections = "1,2027-01-06T08:00:00.000Z,,103\n2,2027-01-06T08:00:00.000Z,6.5,\n"
+    load = run_command("load mill --batch 1", input: corrections + rows_of(4, 12))
+    expect load.exit_code == 3 and load.stdout.lines().size == 14 and load.stderr == warning
+    expect output_of("read mill 4") == heading + rows_of(4, 12)
+    expect run_command("compact mill").exit_code == 3
+
+    put_back(casualty)
+    _ = output_of(each("status mill", "withdraw mill 9", "compact mill"))
+    reel_3 = rows_of(3, 6).replace(row(3, 0, 7), "3,2027-01-06T08:00:00.000Z,,104.5\n")
+    expect output_of("read mill") == heading + corrections + row(2, 1, 6) + reel_3 + rows_of(4, 12)
   })
 }
 

@@ -2,7 +2,7 @@
 import server/scenarios {
   check_all_or_nothing, main_host, power_loss, read_file_bytes, run_command, write_file,
 }
-import ./commands { heading, output_of, row }
+import ./commands { heading, minute_0, output_of, row }
 import ./main
 
 with scenarios
@@ -48,6 +48,24 @@ test "a command that's cut short happens wholly or not at all" {
   set_time_limit(300s)
   command = each("load db new.csv", "withdraw db 1 3", "compact db")
   with_brimming_store(() => check_all_or_nothing(command, reads: ["read db"]))
+}
+
+test "a withdrawal by hours that's cut short takes all of its reels or none" {
+  set_time_limit(300s)
+  with_brimming_store(() => {
+    check_all_or_nothing("withdraw db {minute_0} --only moisture", reads: ["read db"])
+  })
+}
+
+test "a compaction that's cut short loses no pending withdrawal" {
+  set_time_limit(300s)
+  scenarios.run(main.main, autostart: false, () => {
+    _ = output_of("create db --run-size 3")
+    _ = output_of("load db", row(1, 0, 99) + row(1, 1, 5) + row(2, 0, 99))
+    _ = output_of("withdraw db {minute_0}")
+    _ = output_of("load db", "2,2027-01-06T08:00:00Z,,103\n")
+    check_all_or_nothing("compact db", reads: ["read db"])
+  })
 }
 
 // The brimming store's log already has a file. Here the write has to make one, and a manifest that

@@ -3,7 +3,7 @@ import io
 import random
 import system { FakeDisk }
 import ./keys { all_hours, everything }
-import ./manifest { Extent, Run }
+import ./manifest { Extent, Pending, Run }
 import ./samples { Model, Row, Stretch, Times, Write }
 import ./scans { Sensor }
 import ./withdrawals { Withdrawal }
@@ -226,6 +226,15 @@ test "a manifest that would give out a live file's number is refused" {
   compact("db")
   var manifest = folder.read_manifest("db")
   manifest.next_number = each(manifest.log.number, manifest.runs[0].file.number)
+  folder.save_manifest("db", manifest)
+  expect compact("db") fails folder.FolderError.damaged("manifest")
+}
+
+test "a manifest whose pending withdrawal would hide later scans is refused" {
+  create("db")
+  var manifest = folder.read_manifest("db")
+  withdrawal = Withdrawal { range: everything, only: :moisture }
+  manifest.pending.push(Pending { withdrawal, first_spared: manifest.next_number + 1 })
   folder.save_manifest("db", manifest)
   expect compact("db") fails folder.FolderError.damaged("manifest")
 }
