@@ -43,7 +43,7 @@ None.
 - A withdrawal needs FROM, or else both `--since` and `--until`. One that has neither, a bad time,
   `--since` later than `--until`, and an unknown word after `--only` each exit with 2, print nothing
   on standard output and change nothing.
-- Giving `--only` twice is such a mistake too. To take both measurements, leave it out.
+- `--only moisture --only thickness` takes both measurements.
 - A withdrawal is stored wholly or not at all, on all its reels.
 - Withdrawing a range or hours that have no scans succeeds. No withdrawal hides what's loaded later,
   even within its hours.

@@ -49,7 +49,7 @@ test "bad hours are refused" {
   with_store(() => expect_refused("{each("read", "withdraw")} db 7 {hours}"))
 }
 
-test "a withdrawal needs FROM or both times, and one sensor that exists" {
+test "a withdrawal needs FROM or both times, and a sensor that exists" {
   arguments = each(
     "",
     "--only moisture",
@@ -59,9 +59,16 @@ test "a withdrawal needs FROM or both times, and one sensor that exists" {
     "7 --only Moisture",
     "7 --only=",
     "7 --only",
-    "7 --only moisture --only thickness",
+    "7 --only speed --only thickness",
   )
   with_store(() => expect_refused("withdraw db {arguments}"))
+}
+
+test "a withdrawal that names both sensors takes both" {
+  with_store(() => {
+    _ = output_of("withdraw db 7 --only moisture --only thickness")
+    expect output_of("read db") == heading + row(3, 3, 8) + row(8, 2, 7)
+  })
 }
 
 test "hours reach the first and last possible scans" {

@@ -63,17 +63,20 @@ data Read {
 Read is cli.Cli { since as "--since TIME", until as "--until TIME" }
 
 data Withdraw {
-  since: Text?,     // only scans from this time on. With no FROM, give both times
-  until: Text?,     // only scans up to and including this time
-  only: OneSensor,  // withdraw just this measurement, and keep the other
+  since: Text?,        // only scans from this time on. With no FROM, give both times
+  until: Text?,        // only scans up to and including this time
+  only: List<Sensor>,  // withdraw just this measurement, and keep the other
 }
 
 Withdraw is cli.Cli {
   since as "--since TIME", until as "--until TIME", only as "--only"
 }
 
-// As an optional, the last of two would win, and the first sensor's readings would stay.
-type OneSensor = List<Sensor> where it.size <= 1, "can be given only once"
+// Naming both sensors takes both. If `only` were an optional, the first would be dropped in
+// silence.
+fn Withdraw.lone_sensor(self) -> Sensor? {
+  if @only.has(:moisture) and @only.has(:thickness) { none } else { @only.first() }
+}
 
 data Compact {
   level: Size?,  // only merge level N into the next
@@ -215,7 +218,7 @@ fn execute(command: Command) {
     }
     :withdraw(dir, from, to, options) => {
       hours = notation.parse_hours(options.since, options.until)
-      withdrawal = notation.parse_withdrawal(from, to, hours, options.only.first())
+      withdrawal = notation.parse_withdrawal(from, to, hours, options.lone_sensor())
       write_and_acknowledge(dir.path(), Layer.of_withdrawal(withdrawal), "withdrawn")
       store.maintain(dir.path())
     }
