@@ -250,6 +250,21 @@ pub proof fn merging_revives_nothing(newer: Layer, older: Layer, cell: Cell) {
   claim if newer.withdraws(cell) { newer.over(older).reading(cell) == newer.reading(cell) }
 }
 
+// Returns where to cut the list so that each part has about half of the entries. A large batch is
+// then copied only a few times, however many withdrawals follow it.
+fn halfway(layers: [Layer]) -> Int {
+  require layers.size >= 2
+  claim 0 < result < layers.size
+
+  var left = layers.sum(layer => layer.entry_count() + 1) / 2
+  for at in 1..layers.size {
+    left -= layers[at - 1].entry_count() + 1
+    if left <= 0 { return at }
+  }
+
+  layers.size - 1
+}
+
 // Merges layers that are listed oldest first. Halving the list keeps a log of many small batches
 // from taking quadratic time.
 pub fn flatten(layers: [Layer]) -> Layer {
@@ -272,7 +287,7 @@ pub fn flatten(layers: [Layer]) -> Layer {
 
   if layers.is_empty() { return Layer.empty() }
   if layers.size == 1 { return layers[0] }
-  middle = layers.size / 2
+  middle = halfway(layers)
   prove every cell: Cell {
     newest_entry(layers, cell)
       == newest_entry(layers[middle..], cell).over(newest_entry(layers[..middle], cell))

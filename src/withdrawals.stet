@@ -115,6 +115,27 @@ fn Sieve.sift(self, scan: Scan) -> Scan? {
   Scan { key: scan.key, moisture, thickness }
 }
 
+// Leaves out the withdrawals whose hours are before or after all of these scans.
+fn withdrawals_near(withdrawals: [Withdrawal], scans: [Scan]) -> List<Withdrawal> {
+  claim every cell: Cell {
+    if any scan in scans { scan.key == cell.key } {
+      any_takes(result, cell) == any_takes(withdrawals, cell)
+    }
+  }
+
+  if withdrawals.is_empty() or scans.is_empty() { return [] }
+  var first = scans[0].key.time, last = first
+  for at, scan in scans {
+    invariant every seen in scans[..at] { first <= seen.key.time <= last }
+
+    (first, last) = (min(first, scan.key.time), max(last, scan.key.time))
+  }
+
+  withdrawals.filter(
+    one => (one.hours.since else last) <= last and first <= (one.hours.until else first)
+  )
+}
+
 // Returns the scans without the readings that the withdrawals take.
 pub fn sift_scans(take scans: List<Scan>, withdrawals: [Withdrawal]) -> List<Scan> {
   proved require in_order(scans)
@@ -124,18 +145,19 @@ pub fn sift_scans(take scans: List<Scan>, withdrawals: [Withdrawal]) -> List<Sca
       == if any_takes(withdrawals, cell) { none } else { reading_in(old scans, cell) }
   }
 
-  if withdrawals.is_empty() or scans.is_empty() { return scans }
-  var left = List<Scan>(), sieve = Sieve.new(withdrawals, scans[0].key)
+  near = withdrawals_near(withdrawals, scans)
+  if near.is_empty() { return scans }
+  var left = List<Scan>(), sieve = Sieve.new(near, scans[0].key)
   left.reserve(scans.size)
   for at, scan in scans {
-    invariant sieve.is_of(withdrawals) and in_order(left)
+    invariant sieve.is_of(near) and in_order(left)
     invariant every kept in left { at > 0 and kept.key <= scans[at - 1].key }
     invariant every cell: Cell {
       reading_in(left, cell)
         == if any_takes(withdrawals, cell) { none } else { reading_in(scans[..at], cell) }
     }
 
-    if not sieve.stretch.has(scan.key) { sieve = Sieve.new(withdrawals, scan.key) }
+    if not sieve.stretch.has(scan.key) { sieve = Sieve.new(near, scan.key) }
     if sieve.sift(scan) is some(rest) { left.push(rest) }
   }
 
