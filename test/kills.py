@@ -6,6 +6,7 @@ import subprocess
 
 PROGRAM = os.environ["PROGRAM"]
 BATCH = 10
+SENSORS = ["moisture", "thickness"]
 rng = random.Random(1)
 
 
@@ -29,8 +30,33 @@ def time_of(minute):
     return f"2027-01-06T08:{minute:02}:00.000Z"
 
 
-def row(key, moisture):
-    return f"{key[0]},{time_of(key[1])},{moisture},100\n"
+def row(key, readings):
+    moisture, thickness = (readings.get(sensor, "") for sensor in SENSORS)
+    return f"{key[0]},{time_of(key[1])},{moisture},{thickness}\n"
+
+
+def some_sensors():
+    return rng.choice([SENSORS, SENSORS[:1], SENSORS[1:]])
+
+
+def random_scan(value):
+    readings = {"moisture": value, "thickness": -value}
+    key = (rng.randrange(30), rng.randrange(60))
+    return key, {sensor: readings[sensor] for sensor in some_sensors()}
+
+
+def after_load(model, scans):
+    loaded = dict(model)
+    for key, readings in scans:
+        loaded[key] = loaded.get(key, {}) | readings
+    return loaded
+
+
+def after_withdrawal(model, keys, sensors):
+    left = dict(model)
+    for key in keys:
+        left[key] = {sensor: value for sensor, value in left[key].items() if sensor not in sensors}
+    return {key: readings for key, readings in left.items() if readings}
 
 
 def printed(scans):
@@ -44,11 +70,17 @@ for turn in range(300):
     states = [model]
     kind = rng.choice(["load", "load", "load", "withdraw", "withdraw", "compact"])
     if kind == "load":
-        scans = [((rng.randrange(30), rng.randrange(60)), turn * 100 + n) for n in range(100)]
+        scans = [random_scan(turn * 100 + n) for n in range(100)]
         with open("scans.csv", "w") as file:
             file.writelines(row(*scan) for scan in scans)
-        states += [model | dict(scans[:end]) for end in range(BATCH, 101, BATCH)]
+        states += [after_load(model, scans[:end]) for end in range(BATCH, 101, BATCH)]
         arguments = ["scans.csv", "--batch", str(BATCH)]
+    elif kind == "withdraw" and rng.random() < 0.5:
+        since, until = sorted(rng.randrange(60) for _ in range(2))
+        keys, sensors = [key for key in model if since <= key[1] <= until], some_sensors()
+        states.append(after_withdrawal(model, keys, sensors))
+        arguments = ["--since", time_of(since), "--until", time_of(until)]
+        arguments += [] if sensors == SENSORS else ["--only", *sensors]
     elif kind == "withdraw":
         reel = rng.randrange(30)
         first, last = sorted((reel + rng.randrange(2), rng.randrange(60)) for _ in range(2))
