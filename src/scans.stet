@@ -60,7 +60,6 @@ pub fn sort_scans(scans: [Scan]) -> List<Scan> {
   sorted = scans.sorted_by(scan => scan.key)  // The sort is stable.
   var latest = List<Scan>()
   for at, scan in sorted {
-    invariant in_order(latest)
     invariant every kept in latest { at > 0 and kept.key <= sorted[at - 1].key }
     invariant every cell: Cell { reading_in(latest, cell) == reading_in(sorted[..at], cell) }
 

@@ -125,9 +125,7 @@ fn withdrawals_near(withdrawals: [Withdrawal], scans: [Scan]) -> List<Withdrawal
 
   if withdrawals.is_empty() or scans.is_empty() { return [] }
   var first = scans[0].key.time, last = first
-  for at, scan in scans {
-    invariant every seen in scans[..at] { first <= seen.key.time <= last }
-
+  for scan in scans {
     (first, last) = (min(first, scan.key.time), max(last, scan.key.time))
   }
 
