@@ -59,4 +59,9 @@ pub data Hours { since: ScanTime? = none, until: ScanTime? = none }
 
 pub const all_hours = Hours {}
 
-pub fn Hours.has(self, time: Moment) -> Bool { (@since else time) <= time <= (@until else time) }
+pub fn Hours.has(self, time: Moment) -> Bool {
+  claim result
+    == not ((@since is some(first) and time < first) or (@until is some(last) and time > last))
+
+  (@since else time) <= time <= (@until else time)
+}
