@@ -59,7 +59,8 @@ None.
 - In a store's folder, any name of six or more digits and then .run or .wal is taken as the store's
   own. A writer removes such a file if it isn't in use, whoever put it there.
 - A read that meets a damaged file stops there with exit code 3, and what it printed before is
-  right. It needs each run whose range overlaps its own, even where the scans were withdrawn.
+  right. It needs each run whose range overlaps its own, even where the scans were withdrawn or
+  are outside its hours.
 - A `compact` that meets a damaged file fails with 3. So does a withdrawal, after it has printed
   `withdrawn`. A merge that only moves a run down a level doesn't read it.
 - When a load's merge meets a damaged run, the load names the file at once on standard error, once
