@@ -1,7 +1,10 @@
 # Notes
 
 ## Open questions about the spec
-None.
+- What should `withdraw --count` do if a run that it needs for the count is damaged? The numbers
+  can't be known then, and rule 10 says that the withdrawal has to be made. So it's made, and no
+  numbers are given. They can't be had later, even once the run is put back. Refusing would keep
+  them, but would leave the faulty readings in the store.
 
 ## Rules that must always hold
 1. A reading that I withdrew never comes back.
@@ -18,6 +21,7 @@ None.
 10. A withdrawal takes just the readings that it names, for good, and a damaged run never stops me
     from making it.
 11. Loading or withdrawing one measurement never changes, loses or brings back the other.
+12. The numbers that `withdraw --count` gives me are exactly the readings that this withdrawal took.
 
 ## Other rules
 - A scan is a moisture, a thickness or both, for a reel's number and a time. It has no profile across
@@ -45,6 +49,15 @@ None.
   on standard output and change nothing.
 - `--only moisture --only thickness` takes both measurements.
 - A withdrawal is stored wholly or not at all, on all its reels.
+- `--count` counts a reading if a read would have shown it just before the withdrawal, and wouldn't
+  just after. So it leaves out empty cells and what was already withdrawn, and counts a reading once
+  however often it was loaded. It always gives both numbers, moisture first, even if they're 0.
+- The count is made after `withdrawn` is printed, and holds no other command up. What they write
+  meanwhile doesn't change it. If the command is killed before it prints the numbers, they're lost:
+  the same withdrawal again takes nothing more.
+- The count needs the runs that a read of the same range and hours would. If one is damaged, the
+  command prints `withdrawn` and no numbers, names the file on standard error, does the merges that
+  don't need that run, and exits with 3.
 - Withdrawing a range or hours that have no scans succeeds. No withdrawal hides what's loaded later,
   even within its hours.
 - Whatever is loaded after a withdrawal is visible, even if it has the values that were withdrawn.
