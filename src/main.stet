@@ -12,17 +12,18 @@ import ./notation { Mistake, ScanParser }
 import ./scans { Scan, Sensor }
 import ./store
 
-// The claims on these four cover every manifest that's saved.
+// The claims on these five cover every manifest that's saved.
 claim never uses folder.save_manifest except [
   folder.create,
   store.write,
+  store.withdraw_and_count,
   store.maintain,
   store.compact,
 ]
 
-// The claims on these two cover every run that's written, and this one every record.
+// The claims on these cover every run that's written, and every record.
 claim never uses folder.write_run except [store.flush, compaction.write_outputs]
-claim never uses folder.append_to_log except [store.write]
+claim never uses folder.append_to_log except [store.write, store.withdraw_and_count]
 
 // The claims on these cover every change to a file.
 claim never uses files except [

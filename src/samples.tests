@@ -3,6 +3,7 @@
 import ./keys { Hours, Key, Range }
 import ./layer { Layer }
 import ./scans { Measurement, Scan, Sensor }
+import ./tally { Tally }
 import ./withdrawals { Withdrawal }
 
 // One of twelve keys: three reels, with four times on each that are a microsecond apart.
@@ -120,4 +121,21 @@ pub fn Model.read(
   }
 
   scans
+}
+
+// Counts the readings that a read showed earlier, and doesn't now.
+pub fn Model.lost_since(self, earlier: Model) -> Tally {
+  Tally {
+    moisture: count_lost(earlier.moistures, @moistures),
+    thickness: count_lost(earlier.thicknesses, @thicknesses),
+  }
+}
+
+fn count_lost(before: [Measurement?], after: [Measurement?]) -> Int {
+  var lost = 0
+  for slot in 0..12 {
+    if before[slot] is not none and after[slot] is none { lost += 1 }
+  }
+
+  lost
 }

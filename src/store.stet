@@ -10,8 +10,17 @@ import ./merging { Merge }
 import ./pending { add_pending, discard_spent_pending }
 import ./planning
 import ./scans { Cell, Scan, in_order }
+import ./tally { Tally }
+import ./withdrawals { Withdrawal }
 
 pub fn create(dir: Path, sizes: Sizes = Sizes {}) { folder.create(dir, Manifest { sizes }) }
+
+// Logs a change. The caller has to hold the writers' lock, and to have read the manifest under it.
+fn commit(dir: Path, take manifest: Manifest, change: Layer) {
+  manifest.log = folder.append_to_log(dir, manifest.log, change)
+  manifest.logged_entries += change.entry_count()
+  folder.save_manifest(dir, manifest)
+}
 
 // Logs a batch of scans or a withdrawal. It's durable once this returns. After a kill or a failure,
 // the store has all of it or none.
@@ -30,10 +39,7 @@ pub fn write(dir: Path, change: Layer) {
 
   _lock = folder.lock_for_writing(dir)
   folder.remove_unused_files(dir)  // A compaction that was killed may have filled the disk.
-  var manifest = folder.read_manifest(dir)
-  manifest.log = folder.append_to_log(dir, manifest.log, change)
-  manifest.logged_entries += change.entry_count()
-  folder.save_manifest(dir, manifest)
+  commit(dir, folder.read_manifest(dir), change)
 }
 
 // A claim can't name a callback's calls, so they all go through here.
@@ -68,7 +74,17 @@ pub fn read<E>(dir: Path, range: Range, hours: Hours, receive: fn([Scan]) fails 
   }
 
   _lock = folder.lock_for_reading(dir)
-  manifest = folder.read_manifest(dir)
+  read_as_of(dir, folder.read_manifest(dir), range, hours, receive)
+}
+
+// Reads the store as this manifest has it. The caller has to keep its files, by a reader's lock.
+fn read_as_of<E>(
+  dir: Path,
+  manifest: Manifest,
+  range: Range,
+  hours: Hours,
+  receive: fn([Scan]) fails E,
+) {
   logged = folder.read_log(dir, manifest.log)
   var merge = Merge.new(manifest.runs, manifest.pending, range)
   while not merge.is_done() {
@@ -80,6 +96,28 @@ pub fn read<E>(dir: Path, range: Range, hours: Hours, receive: fn([Scan]) fails 
     (window, merged) = merge.next(dir)
     deliver(window, logged.within(window).over(merged).into_scans(hours), receive)
   }
+}
+
+// Writes a withdrawal, calls `acknowledge` once that's durable, and returns how many readings it
+// took. It counts them afterward, from the manifest that the withdrawal replaced. So a damaged run
+// can't stop the withdrawal, and other writers neither wait for the count nor change it.
+pub fn withdraw_and_count<E>(
+  dir: Path,
+  withdrawal: Withdrawal,
+  acknowledge: fn() fails E,
+) -> Tally {
+  turn = folder.lock_for_writing(dir)
+  folder.remove_unused_files(dir)  // This would remove nothing if we were already a reader.
+  _lock = folder.lock_for_reading(dir)
+  was = folder.read_manifest(dir)
+  commit(dir, was, Layer.of_withdrawal(withdrawal))
+  _ = take turn
+  acknowledge()
+
+  var taken = Tally {}
+  Withdrawal { range, hours, only } = withdrawal
+  read_as_of(dir, was, range, hours, scans => taken.add(scans, only))
+  taken
 }
 
 // Writes a layer as the newest run, unless it's empty. No withdrawal that's pending applies to it.

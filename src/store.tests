@@ -22,13 +22,26 @@ fn pending_count() -> Int { folder.read_manifest("db").pending.size }
 
 type SmallSize = Int where 1 <= it <= 4
 type SmallLevel = Int where 0 <= it <= 3
-type Step = change(Write) | compact_level(SmallLevel) | compact_all
+
+type Step =
+  | change(Write)
+  | withdraw_counted(Stretch, Times, Sensor?)
+  | compact_level(SmallLevel)
+  | compact_all
+
 type Steps = List<Step> where it.size <= 30
 
 fn take_step(edit model: Model, step: Step) {
   match step {
     :change(change) => {
       write("db", model.write(change))
+      maintain("db")
+    }
+    :withdraw_counted(stretch, times, only) => {
+      earlier = copy model
+      _ = model.write(:withdraw_some(stretch, times, only))
+      withdrawal = Withdrawal { range: stretch.range(), hours: times.hours(), only }
+      expect withdraw_and_count("db", withdrawal, () => {}) == model.lost_since(earlier)
       maintain("db")
     }
     :compact_level(level) => compact("db", level)
@@ -91,6 +104,24 @@ test "a long history of single measurements and hours reads as the model does" {
   }
 
   take_step(edit model, :compact_all)
+}
+
+test "each withdrawal in a long history counts what the model loses" {
+  set_time_limit(120s)
+  var rng = random.new(u64(each(0..8))), model = Model.new()
+  sensors: List<Sensor?> = [none, :moisture, :thickness]
+  create("db", Sizes { run_size: 1 + rng.below(4), growth: 2 })
+  for _ in 0..150 {
+    (slot, only) = (rng.below(12), sensors[rng.below(3)])
+    stretch = Stretch { a: slot, b: rng.below(12) }
+    times = Times { since: rng.below(4), until: rng.below(4) }
+    take_step(edit model, match rng.below(8) {
+      0 => :compact_level(rng.below(4))
+      1 => :withdraw_counted(stretch, Times {}, only)
+      2 => :withdraw_counted(stretch, times, only)
+      else => :change(:load_rows([Row { slot, only }, Row { slot: rng.below(12) }]))
+    })
+  }
 }
 
 test "a withdrawal is kept until it reaches the scans that it hides, and then discarded" {
@@ -289,4 +320,25 @@ test "one reader doesn't wait for another" {
   var model = Model.new()
   take_step(edit model, :change(:load([1, 2])))
   read("db", everything, all_hours, scans => { expect scans_in(everything) == scans })
+}
+
+test "other writers neither wait for a count nor change it" {
+  create("db", Sizes { run_size: 2 })
+  var model = Model.new()
+  for slot in 0..5 { take_step(edit model, :change(:load([slot]))) }
+  taken = withdraw_and_count("db", Withdrawal { range: everything }, () => {
+    expect scans_in(everything).is_empty()
+    write("db", model.write(:load([7])))
+    compact("db")
+  })
+
+  expect taken == Tally { moisture: 5, thickness: 5 }
+  expect scans_in(everything) == model.read(Stretch { a: 7, b: 7 })
+}
+
+test "a counted withdrawal first frees the disk that a killed compaction filled" {
+  create("db")
+  io.save("db/000009.run", "half of a run")
+  _ = withdraw_and_count("db", Withdrawal { range: everything }, () => {})
+  expect io.list_names("db") == ["000001.wal", "lock", "manifest"]
 }
