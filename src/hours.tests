@@ -46,7 +46,7 @@ test "bad hours are refused" {
     "--since 2016-12-31T23:59:60Z",
     "--since 2027-01-06T08:00:00.000001Z --until 2027-01-06T08:00:00Z",
   )
-  with_store(() => expect_refused("{each("read", "withdraw")} db 7 {hours}"))
+  with_store(() => expect_refused("{each("read", "withdraw", "withdraw --count")} db 7 {hours}"))
 }
 
 test "a withdrawal needs FROM or both times, and a sensor that exists" {
@@ -61,7 +61,19 @@ test "a withdrawal needs FROM or both times, and a sensor that exists" {
     "7 --only",
     "7 --only speed --only thickness",
   )
-  with_store(() => expect_refused("withdraw db {arguments}"))
+  with_store(() => expect_refused("withdraw db {each("", "--count ")}{arguments}"))
+}
+
+test "--count takes no value, and is only for a withdrawal" {
+  command = each(
+    "withdraw db 7 --count=yes",
+    "withdraw db 7 --count=true",
+    "withdraw db 7 --count=false",
+    "withdraw db 7 --count=",
+    "withdraw db 7 8 --count 1",
+    "read db --count",
+  )
+  with_store(() => expect_refused(command))
 }
 
 test "a withdrawal that names both sensors takes both" {

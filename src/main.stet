@@ -11,6 +11,8 @@ import ./manifest { Extent, Sizes }
 import ./notation { Mistake, ScanParser }
 import ./scans { Scan, Sensor }
 import ./store
+import ./tally { Tally }
+import ./withdrawals { Withdrawal }
 
 // The claims on these five cover every manifest that's saved.
 claim never uses folder.save_manifest except [
@@ -67,6 +69,7 @@ data Withdraw {
   since: Text?,        // only scans from this time on. With no FROM, give both times
   until: Text?,        // only scans up to and including this time
   only: List<Sensor>,  // withdraw just this measurement, and keep the other
+  count: Bool,         // also print how many readings it took. This takes as long as a read
 }
 
 Withdraw is cli.Cli {
@@ -97,6 +100,16 @@ fn write_and_acknowledge(dir: Path, change: Layer, acknowledgment: Str) {
 
   store.write(dir, change)
   io.write_stdout("{acknowledgment}\n")
+}
+
+fn print_taken(taken: Tally) {
+  moisture = taken.moisture.with_noun("moisture reading")
+  thickness = taken.thickness.with_noun("thickness reading")
+  io.write_stdout("took {moisture} and {thickness}\n")
+}
+
+fn withdraw_and_count(dir: Path, withdrawal: Withdrawal) {
+  print_taken(store.withdraw_and_count(dir, withdrawal, () => io.write_stdout("withdrawn\n")))
 }
 
 // A load in progress. `count` includes the scans in `batch`, and `last_line` is the latest one's.
@@ -207,8 +220,14 @@ fn print_status(dir: Path) {
 }
 
 fn execute(command: Command) {
-  // So nothing but `write_and_acknowledge` can say that a write is safe.
-  claim never uses Stdout except [write_and_acknowledge, print_no_scans, print_scans, print_status]
+  // So nothing but the first two can say that a write is safe.
+  claim never uses Stdout except [
+    write_and_acknowledge,
+    withdraw_and_count,
+    print_no_scans,
+    print_scans,
+    print_status,
+  ]
 
   match command {
     :create(dir, sizes) => store.create(dir.path(), sizes)
@@ -220,7 +239,12 @@ fn execute(command: Command) {
     :withdraw(dir, from, to, options) => {
       hours = notation.parse_hours(options.since, options.until)
       withdrawal = notation.parse_withdrawal(from, to, hours, options.lone_sensor())
-      write_and_acknowledge(dir.path(), Layer.of_withdrawal(withdrawal), "withdrawn")
+      if options.count {
+        withdraw_and_count(dir.path(), withdrawal)
+      } else {
+        write_and_acknowledge(dir.path(), Layer.of_withdrawal(withdrawal), "withdrawn")
+      }
+
       store.maintain(dir.path())
     }
     :compact(dir, options) => store.compact(dir.path(), options.level)

@@ -1,6 +1,6 @@
 // These tests run the real command on a simulated machine.
 import server/scenarios { CommandResult, read_file, run_command, start_command, becomes_true }
-import ./commands { heading, output_of, row }
+import ./commands { heading, output_of, row, took }
 import ./samples { Model, Row, Stretch, Times }
 
 with scenarios
@@ -48,8 +48,8 @@ type Rows = List<Row> where it.size <= 8
 
 type Action =
   | load(Rows, Few)
-  | withdraw(Stretch)
-  | withdraw_some(Stretch?, Times, Sensor?)
+  | withdraw(Stretch, is_counted: Bool)
+  | withdraw_some(Stretch?, Times, Sensor?, is_counted: Bool)
   | compact(Few)
 
 type Actions = List<Action> where it.size <= 10
@@ -85,14 +85,24 @@ fn rows_of(scans: [Scan]) -> Text {
   rows
 }
 
+fn expect_withdrawn(command: Str, is_counted: Bool, lost: Tally) {
+  if is_counted {
+    expect output_of("{command} --count") == took(lost.moisture, lost.thickness)
+  } else {
+    expect output_of(command) == "withdrawn\n"
+  }
+}
+
 fn act(edit model: Model, action: Action) {
+  earlier = copy model
   match action {
     :load(rows, batch) => _ = output_of("load db --batch {batch}", rows_of(model.load(rows)))
-    :withdraw(stretch) => {
+    :withdraw(stretch, is_counted) => {
+      command = "withdraw db {range_arguments(stretch)}"
       _ = model.write(:withdraw(stretch))
-      _ = output_of("withdraw db {range_arguments(stretch)}")
+      expect_withdrawn(command, is_counted, model.lost_since(earlier))
     }
-    :withdraw_some(stretch, times, only) => {
+    :withdraw_some(stretch, times, only, is_counted) => {
       var command = "withdraw db{hours_arguments(times)}"
       if only is some(sensor) { command.add(" --only {sensor.name}") }
       if stretch is some(range) { command.add(" {range_arguments(range)}") }
@@ -102,7 +112,7 @@ fn act(edit model: Model, action: Action) {
       }
 
       _ = model.write(:withdraw_some(stretch else Stretch { a: 0, b: 11 }, times, only))
-      _ = output_of(command)
+      expect_withdrawn(command, is_counted, model.lost_since(earlier))
     }
     :compact(level) => _ = output_of("compact db --level {level - 1}")
   }
