@@ -6,7 +6,7 @@ import server/scenarios {
   CommandResult, becomes_true, check_all_or_nothing, main_host, read_file_bytes, remove_file,
   run_command, set_disk_fault, start_command, write_file,
 }
-import ./commands { heading, minute_0, output_of, row }
+import ./commands { heading, minute_0, output_of, row, took }
 import ./main
 import ./manifest { Manifest, Run }
 import ./notation
@@ -171,6 +171,54 @@ test "readings in a damaged run are withdrawn by hours, and corrected one at a t
     _ = output_of(each("status mill", "withdraw mill 9", "compact mill"))
     reel_3 = rows_of(3, 6).replace(row(3, 0, 7), "3,2027-01-06T08:00:00.000Z,,104.5\n")
     expect output_of("read mill") == heading + corrections + row(2, 1, 6) + reel_3 + rows_of(4, 12)
+  })
+}
+
+const uncounted = "historian: the readings were withdrawn, but can't be counted: "
+
+test "a damaged run stops the count, but not the withdrawal" {
+  (harm, damaged) = (each(Harm.all), each(0..3))
+  scenarios.run(main.main, autostart: false, () => {
+    _ = output_of("create mill --run-size 2")
+    for reel in 1..=3 { _ = output_of("load mill", rows_of(reel, 2)) }
+    casualty = damage(saved_manifest().runs[damaged], harm)
+    ended = run_command("withdraw mill {minute_0} --count")
+    expect ended.exit_code == 3 and ended.stdout == "withdrawn\n"
+    expect ended.stderr.starts_with(uncounted) and ended.stderr.contains(casualty.name)
+    expect ended.stderr.lines().size == 1
+
+    put_back(casualty)
+    expect output_of("read mill") == heading + row(1, 1, 7) + row(2, 1, 7) + row(3, 1, 7)
+  })
+}
+
+test "a count doesn't need a damaged run that's outside its range" {
+  with_damaged_run(() => {
+    _ = output_of("load mill", rows_of(8, 3))
+    expect output_of("withdraw mill 8 --count") == took(3, 3)
+  })
+}
+
+test "the numbers are given before a merge meets a damaged run" {
+  with_backlog(_ => {
+    expect run_command("withdraw mill 3 --count")
+      == CommandResult { exit_code: 3, stdout: took(6, 6), stderr: warning }
+  })
+}
+
+test "withdrawals that can't be counted still flush the log, and name the file once" {
+  with_damaged_run(() => {
+    for _ in 0..8 {
+      expect run_command("withdraw mill 7 --count") == CommandResult {
+        exit_code: 3,
+        stdout: "withdrawn\n",
+        stderr: warning.replace("historian: ", uncounted),
+      }
+
+      expect saved_manifest().logged_entries < 2
+    }
+
+    expect not is_caught_up()  // So a merge of the damaged run was due.
   })
 }
 

@@ -90,8 +90,8 @@ Compact is cli.Cli
 
 data BadLine { number: Int, mistake: Mistake }
 
-// A load stored all its input, but met damaged runs on the way, which it has already reported.
-data LoadedPastDamage {}
+// A command stored all that it was given, but met damaged runs, which it has already reported.
+data WrotePastDamage {}
 
 // Makes a change durable, and only then says so.
 fn write_and_acknowledge(dir: Path, change: Layer, acknowledgment: Str) {
@@ -102,14 +102,23 @@ fn write_and_acknowledge(dir: Path, change: Layer, acknowledgment: Str) {
   io.write_stdout("{acknowledgment}\n")
 }
 
+fn print_withdrawn() { io.write_stdout("withdrawn\n") }
+
 fn print_taken(taken: Tally) {
   moisture = taken.moisture.with_noun("moisture reading")
   thickness = taken.thickness.with_noun("thickness reading")
   io.write_stdout("took {moisture} and {thickness}\n")
 }
 
+// A damaged run costs the numbers, but not the withdrawal, or the upkeep that can do without it.
 fn withdraw_and_count(dir: Path, withdrawal: Withdrawal) {
-  print_taken(store.withdraw_and_count(dir, withdrawal, () => io.write_stdout("withdrawn\n")))
+  taken = store.withdraw_and_count(dir, withdrawal, print_withdrawn) catch folder.DamagedRun(run) {
+    Log.line("historian: the readings were withdrawn, but can't be counted: {run}")
+    store.maintain(dir, [run.file])
+    fail WrotePastDamage {}
+  }
+
+  print_taken(taken)
 }
 
 // A load in progress. `count` includes the scans in `batch`, and `last_line` is the latest one's.
@@ -160,7 +169,7 @@ fn each_line_with_ending<E>(file: cli.File?, handle: fn([u8]) fails E) {
 // Stops at the first bad line, after storing all that came before it.
 // The sheet can't be scanned twice, so `folder.DamagedRun` must never be among these failures.
 fn load(dir: Path, file: cli.File?, batch_size: BatchSize)
-    fails BadLine | LoadedPastDamage | folder.FolderError | io.Error {
+    fails BadLine | WrotePastDamage | folder.FolderError | io.Error {
   claim never uses store.maintain except [Loader.maintain]
 
   folder.check_has_store(dir)
@@ -180,7 +189,7 @@ fn load(dir: Path, file: cli.File?, batch_size: BatchSize)
 
   loader.store_batch(dir)
   if loader.count == 0 { print_no_scans() }
-  if not loader.damaged.is_empty() { fail LoadedPastDamage {} }
+  if not loader.damaged.is_empty() { fail WrotePastDamage {} }
 }
 
 fn print_no_scans() { io.write_stdout("the input has no scans\n") }
@@ -257,7 +266,7 @@ fn main() -> u8 {
   execute(command) catch e {
     return match e {
       BadLine(bad) => io.report(1, "historian: line {bad.number}: {bad.mistake.message}")
-      LoadedPastDamage(_) => 3
+      WrotePastDamage(_) => 3
       Mistake(mistake) => io.report(2, "historian: {mistake.message}")
       folder.FolderError(problem) => io.report(3, "historian: {problem}")
       folder.DamagedRun(problem) => io.report(3, "historian: {problem}")
