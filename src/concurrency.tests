@@ -1,7 +1,7 @@
 // These tests run several commands on one store at the same time.
 import tasks
-import server/scenarios { check_concurrent, run_command }
-import ./commands { heading, minute_0, output_of, row }
+import server/scenarios { check_concurrent, run_command, write_file }
+import ./commands { heading, minute_0, output_of, row, took }
 import ./main
 
 with scenarios
@@ -32,6 +32,32 @@ test "a withdrawal by hours and another command act as if one ran after the othe
     } else {
       check_concurrent(other, withdrawal, reads: ["read db"])
     }
+  })
+}
+
+// The load adds a scan in these hours, and the other withdrawal competes for the same readings.
+test "a counted withdrawal and another command act as if one ran after the other" {
+  set_time_limit(300s)
+  withdrawal = "withdraw db {minute_0} --count"
+  other = each("load db later.csv", "withdraw db 2 3 --count", "compact db")
+  with_busy_store(() => {
+    write_file("later.csv", row(4, 0, 8))
+    if each(true, false) {
+      check_concurrent(withdrawal, other, reads: ["read db"])
+    } else {
+      check_concurrent(other, withdrawal, reads: ["read db"])
+    }
+  })
+}
+
+test "of withdrawals at once, just one counts each reading" {
+  set_time_limit(300s)
+  with_busy_store(() => {
+    commands = ["withdraw db 1 2 --count", "withdraw db 2 3 --count", "compact db"]
+    ended = simulate(only: [], () => tasks.map(commands, command => run_command(command)))
+    expect ended.all(command => command.exit_code == 0)
+    expect [ended[0].stdout, ended[1].stdout].sorted() == [took(1, 1), took(2, 2)]
+    expect output_of("read db") == heading
   })
 }
 

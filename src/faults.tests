@@ -2,7 +2,7 @@
 import server/scenarios {
   check_all_or_nothing, main_host, power_loss, read_file_bytes, run_command, write_file,
 }
-import ./commands { heading, minute_0, output_of, row }
+import ./commands { heading, minute_0, output_of, row, took }
 import ./main
 
 with scenarios
@@ -101,6 +101,19 @@ test "whatever fails, all that was acknowledged is there afterward" {
     for at, _ in load.stdout.lines() { expect found.contains(batches[at]) }
     _ = output_of("compact db")
     expect output_of("read db") == found
+  })
+}
+
+test "whatever fails, a counted withdrawal is whole or absent, and prints only what's true" {
+  set_time_limit(300s)
+  with_brimming_store(() => {
+    ended = simulate(() => run_command("withdraw db 1 3 --count"))
+    power_loss()
+    left = stored.replace(row(1, 0, 5) + row(2, 1, 6) + row(3, 0, 7), "")
+    found = output_of("read db")
+    expect found == left or (found == stored and ended.stdout == "")
+    expect ended.stdout == took(3, 3)
+      or (ended.exit_code != 0 and ended.stdout is "" | "withdrawn\n")
   })
 }
 
