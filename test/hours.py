@@ -1,5 +1,8 @@
 #!/usr/bin/env python3
-"""Makes 300 withdrawals by hours from five million scans, beside a store that has none."""
+"""Makes 300 withdrawals by hours from five million scans, beside a store that has none.
+
+It also counts all that they leave, which may cost as much as reading it.
+"""
 import collections
 import itertools
 import os
@@ -77,6 +80,17 @@ for command, arguments, repeats in [*reads, ("load", ["new.csv"], 1), *reads]:
     expect_similar(cost, usual)
 
 expect_rows()
+
+# Two in three of the faults took each sensor's readings.
+left = TOTAL - FAULTS // 3 * 2 * LENGTH
+every_hour = ["--since", time_of(0), "--until", time_of(TOTAL)]
+shutil.copytree("mill", "counted")
+usual = run(["read", "counted", *every_hour])
+expect_similar(run(["withdraw", "counted", *every_hour, "--count"]), usual)
+printed = open("out").read()
+took = f"took {left:,} moisture readings and {left:,} thickness readings"
+assert printed == f"withdrawn\n{took}\n", printed
+
 run(["compact", "mill"], ["status", "mill"])
 status = open("out").read()
 assert f" {TOTAL - FAULTS // 3 * LENGTH:,} scans, 0 withdrawals" in status, status
