@@ -7,6 +7,7 @@ import ./keys { Hours, Range }
 import ./layer { Entry, Layer }
 import ./manifest { Extent, Manifest, Pending, Run }
 import ./scans { Cell, Measurement, Scan, reading_in }
+import ./tally { Cells, Tally }
 
 // The layer that each run and each log holds. A log has a new extent after every write. The runs
 // are seen through some pending withdrawals.
@@ -84,6 +85,15 @@ pub spec fn Contents.has_change(self, now: Manifest, was: Manifest, change: Laye
       @reading_at(now, cell) is none
     } else {
       @reading_at(now, cell) == @reading_at(was, cell)
+    }
+  }
+}
+
+// True if the tally counts each reading that the store had and no longer has, and nothing else.
+pub spec fn Contents.has_lost(self, now: Manifest, was: Manifest, tally: Tally) -> Bool {
+  any lost: Cells {
+    tally.counts(lost) and every cell: Cell {
+      lost.all.has(cell) == (@reading_at(was, cell) is not none and @reading_at(now, cell) is none)
     }
   }
 }

@@ -112,6 +112,16 @@ fn print_taken(taken: Tally) {
 
 // A damaged run costs the numbers, but not the withdrawal, or the upkeep that can do without it.
 fn withdraw_and_count(dir: Path, withdrawal: Withdrawal) {
+  claim never uses Stdout except [print_withdrawn, print_taken]
+  claim before print_withdrawn() { folder.save_manifest returned _ }
+  claim before print_taken(printed) {
+    print_withdrawn returned _
+      and last store.withdraw_and_count(dir, withdrawal, _) returned counted
+      and printed == counted
+  }
+
+  claim if succeeds { print_taken returned _ }
+
   taken = store.withdraw_and_count(dir, withdrawal, print_withdrawn) catch folder.DamagedRun(run) {
     Log.line("historian: the readings were withdrawn, but can't be counted: {run}")
     store.maintain(dir, [run.file])

@@ -9,14 +9,16 @@ import ./manifest { Extent, Manifest, Sizes }
 import ./merging { Merge }
 import ./pending { add_pending, discard_spent_pending }
 import ./planning
-import ./scans { Cell, Scan, in_order }
-import ./tally { Tally }
+import ./scans { Cell, Scan, in_order, reading_in }
+import ./tally { Cells, Tally, cells_in }
 import ./withdrawals { Withdrawal }
 
 pub fn create(dir: Path, sizes: Sizes = Sizes {}) { folder.create(dir, Manifest { sizes }) }
 
 // Logs a change. The caller has to hold the writers' lock, and to have read the manifest under it.
 fn commit(dir: Path, take manifest: Manifest, change: Layer) {
+  proved require manifest.is_well_numbered()
+
   manifest.log = folder.append_to_log(dir, manifest.log, change)
   manifest.logged_entries += change.entry_count()
   folder.save_manifest(dir, manifest)
@@ -74,17 +76,7 @@ pub fn read<E>(dir: Path, range: Range, hours: Hours, receive: fn([Scan]) fails 
   }
 
   _lock = folder.lock_for_reading(dir)
-  read_as_of(dir, folder.read_manifest(dir), range, hours, receive)
-}
-
-// Reads the store as this manifest has it. The caller has to keep its files, by a reader's lock.
-fn read_as_of<E>(
-  dir: Path,
-  manifest: Manifest,
-  range: Range,
-  hours: Hours,
-  receive: fn([Scan]) fails E,
-) {
+  manifest = folder.read_manifest(dir)
   logged = folder.read_log(dir, manifest.log)
   var merge = Merge.new(manifest.runs, manifest.pending, range)
   while not merge.is_done() {
@@ -98,6 +90,57 @@ fn read_as_of<E>(
   }
 }
 
+// Counts the readings that this manifest has, and that the withdrawal names. The caller has to keep
+// the manifest's files, by a reader's lock.
+fn count_readings(dir: Path, manifest: Manifest, withdrawal: Withdrawal) -> Tally {
+  claim every contents: Contents {
+    if succeeds and contents.matches_files() {
+      any counted: Cells {
+        result.counts(counted) and every cell: Cell {
+          counted.all.has(cell)
+            == (withdrawal.takes(cell) and contents.reading_at(manifest, cell) is not none)
+        }
+      }
+    }
+  }
+
+  logged = folder.read_log(dir, manifest.log)
+  var merge = Merge.new(manifest.runs, manifest.pending, withdrawal.range), tally = Tally {}
+  spec var counted = Cells { all: [] }
+  while not merge.is_done() {
+    invariant merge.runs == manifest.runs
+      and merge.end == withdrawal.range.end
+      and withdrawal.range.start <= merge.start
+    invariant every contents: Contents {
+      if contents.matches_files() {
+        merge.is_from(contents.seen_by(manifest)) and tally.counts(counted) and every cell: Cell {
+          counted.all.has(cell)
+            == (cell.key < merge.start
+              and withdrawal.takes(cell)
+              and contents.reading_at(manifest, cell) is not none)
+        }
+      }
+    }
+
+    (window, merged) = merge.next(dir)
+    scans = logged.within(window).over(merged).into_scans(withdrawal.hours)
+    prove every contents: Contents {
+      if contents.matches_files() { contents.shows(manifest, window, withdrawal.hours, scans) }
+    }
+
+    prove every contents: Contents {
+      if contents.matches_files() {
+        every cell in counted.all { reading_in(scans, cell) is none }
+      }
+    }
+
+    tally.add(scans, withdrawal.only)
+    spec counted = Cells { all: counted.all + cells_in(scans, withdrawal.only) }
+  }
+
+  tally
+}
+
 // Writes a withdrawal, calls `acknowledge` once that's durable, and returns how many readings it
 // took. It counts them afterward, from the manifest that the withdrawal replaced. So a damaged run
 // can't stop the withdrawal, and other writers neither wait for the count nor change it.
@@ -106,6 +149,35 @@ pub fn withdraw_and_count<E>(
   withdrawal: Withdrawal,
   acknowledge: fn() fails E,
 ) -> Tally {
+  // It writes as `write` does.
+  claim before folder.save_manifest(_, saved) {
+    last folder.append_to_log(_, _, _) returned log and saved.log == log
+  }
+
+  claim if succeeds { folder.save_manifest returned _ }
+  claim before folder.read_manifest(_) { folder.lock_for_writing(dir) returned _ }
+  claim before folder.save_manifest(_, saved) {
+    last folder.read_manifest returned was and saved.runs == was.runs and every contents: Contents {
+      if contents.matches_files() {
+        contents.has_change(saved, was, Layer.of_withdrawal(withdrawal))
+      }
+    }
+  }
+
+  // No run is read until the withdrawal is safe, and a reader's lock keeps the old ones.
+  claim before folder.read_run_bytes(_, _) { folder.save_manifest returned _ }
+  claim before folder.save_manifest(_, _) { folder.lock_for_reading(dir) returned _ }
+
+  // The numbers are of the readings that were there just before its one save, and not just after.
+  claim folder.save_manifest.calls.size <= 1
+  claim if succeeds {
+    last folder.read_manifest returned was
+      and last folder.save_manifest(_, saved) returned _
+      and every contents: Contents {
+        if contents.matches_files() { contents.has_lost(saved, was, result) }
+      }
+  }
+
   turn = folder.lock_for_writing(dir)
   folder.remove_unused_files(dir)  // This would remove nothing if we were already a reader.
   _lock = folder.lock_for_reading(dir)
@@ -113,10 +185,16 @@ pub fn withdraw_and_count<E>(
   commit(dir, was, Layer.of_withdrawal(withdrawal))
   _ = take turn
   acknowledge()
+  taken = count_readings(dir, was, withdrawal)
+  prove last folder.save_manifest(_, saved) returned _ and every contents: Contents {
+    if contents.matches_files() {
+      every cell: Cell {
+        contents.reading_at(saved, cell)
+          == if withdrawal.takes(cell) { none } else { contents.reading_at(was, cell) }
+      }
+    }
+  }
 
-  var taken = Tally {}
-  Withdrawal { range, hours, only } = withdrawal
-  read_as_of(dir, was, range, hours, scans => taken.add(scans, only))
   taken
 }
 
