@@ -68,3 +68,69 @@ Neither file names these. Each needs an unusual setup, so they aren't counted as
   that's a link to another folder is refused, and named.
 
 Power cuts and stores shared between accounts weren't tried.
+
+## 2027-01-07, of 0cd1d3c
+
+A second review, of what the first didn't try. The code is the same, so the bug above still stands.
+
+### Bug, a small one: a full `compact` succeeds when the store's only run is missing or damaged
+
+    historian create mill
+    echo 7,2027-01-06T08:00:00Z,6.4,104 | historian load mill
+    historian compact mill
+    rm mill/000002.run
+    historian compact mill
+
+- **The right answer** is to name the file and exit with 3. README.md says that a full `compact`
+  fails until a damaged run is put back. NOTES.md excuses a merge that only moves a run down a level,
+  but this run is at level 1 and stays there.
+- **The program** prints nothing and exits with 0, though every scan is gone. It does the same if the
+  file is overwritten. An engineer could take that to mean that the store is sound, or has been
+  mended. A read does report the file, so no wrong reading is given.
+
+### For the owner to decide
+
+These go on from the list above.
+
+10. **Deleting `lock` while a writer is at work can ruin the store.** The file is always there, so it
+    looks stale, and a writer that has waited for 10 s names it. With ten million scans, I started
+    `compact`, removed `lock` 0.3 s later, and withdrew a reel. Both succeeded. The reel's 3,000 scans
+    then came back, and about 20 runs were gone, with no copy. Three tries of four left runs
+    missing. Neither README.md nor NOTES.md says to leave the file alone.
+11. **A lost run can go unnoticed until no backup has it.** Loads in time order only move old runs
+    down, as NOTES.md allows. After a run was deleted, five million more scans loaded with exit
+    code 0, and `status` still counted it. Reading everything is the only sure check.
+12. **A feed without `--batch 1` holds up to 9,999 scans that a withdrawal misses.** I piped in two
+    faulty scans of reel 7, and kept the pipe open. A second later, `withdraw mill 7 --count` took
+    0 and 0, and both scans appeared when the feed ended. Stopping such a feed with SIGTERM drops
+    what it holds. None of that was acknowledged, so no rule is broken.
+13. **Reads that keep overlapping stop all freeing of disk,** though none stalls for long. Two loops
+    of reads, of about 2 s each, ran beside a load of nine million scans. The folder grew to 3.6 GB
+    for 249 MB of scans, and shrank at the first write after the loops stopped. NOTES.md only warns
+    of a stalled read.
+14. **At the default sizes, loads that are in time order can still slow down as the store grows.**
+    Fifty million scans from one machine took 68 s. From three machines, each with its own series of
+    reel numbers, they took 449 s: 12 s for the first five million, and 74 s for the last. One
+    machine, with one correction to an old reel in every 50,000 scans, took 472 s. The three loads
+    ran side by side. README.md warns only of scattered scans.
+15. **A very large `--batch` makes one run of that size, whatever `--run-size` is.** After ten million
+    scans in one batch, reading one reel took 0.8 s and 630 MB, not 0.02 s and 13 MB. A full
+    `compact` left that run whole.
+
+### What else was tried, with nothing wrong
+
+- 4,178 faults in the built program, injected by strace at each file operation in turn, in a load,
+  both kinds of withdrawal, a compaction and a read. They were disk errors, a disk that's full once
+  or from then on, too many open files, interrupted calls and kills. Nothing acknowledged was lost,
+  nothing false was printed, and the next `compact` always succeeded and cleared up.
+- 150 random stores begun by the program as of 3c938a4 and carried on by today's, 7,500 commands in
+  all, against a model. The older program refused each store or read it rightly.
+- Empty and misplaced options and operands, as from an unset shell variable. Store paths with `.`,
+  `..`, a newline or bytes that aren't UTF-8. Closed standard streams. Times whose offset carries
+  them out of the years 0 to 9999, and a line of 200 MB.
+- A live feed whose lines arrive in pieces, and one that's silent for over a minute. An input file
+  that's cut short during its load, which exits with 3.
+- Withdrawals beside a bulk load and beside a fast `--batch 1` feed. None took over 0.2 s.
+- Counted withdrawals with two runs damaged, and a backup copied over a newer store.
+
+Real power cuts, and stores shared between accounts, still weren't tried.
