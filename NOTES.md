@@ -13,7 +13,8 @@
 4. A read gives me the latest of each measurement for each reel and time in my range and hours, in
    one row each and in order.
 5. Compaction never changes what I read.
-6. Commands that run at the same time don't lose or mix up each other's work.
+6. Commands that run at the same time don't lose or mix up each other's work, or bring back a
+   withdrawn reading, even if `lock` is deleted.
 7. If a file is damaged, I'm told so, and never given wrong readings.
 8. A damaged run never stops me from storing new scans, and I'm told of it when a merge meets it.
 9. Once I put that file back, every acknowledged scan is there, unless I replaced or withdrew it,
@@ -67,6 +68,8 @@
   It leaves no withdrawal and no hidden reading, so `status` then counts a scan for each row.
 - A stalled read may keep replaced files on the disk, even those that it doesn't need. They stay
   until the first write or compaction after it ends.
+- If `lock` is deleted, the next writer makes it again. That writer may then get its turn between two
+  merges of a compaction, and not only after the last.
 - A store has one writing account, unless its owner shares the lock. The file `lock` is private to
   the account that made it, so to share a store, give the others write access to that too.
 - In a store's folder, any name of six or more digits and then .run or .wal is taken as the store's

@@ -175,5 +175,4 @@ pub fn carry_out(dir: Path, edit manifest: Manifest, plan: Plan) {
   manifest = with_outputs(manifest, plan, outputs)
   discard_spent_pending(edit manifest)
   folder.save_manifest(dir, manifest)
-  folder.remove_unused_files(dir)
 }

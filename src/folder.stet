@@ -1,6 +1,6 @@
 // The files in a store's folder: `manifest`, the log NUMBER.wal, the runs NUMBER.run, and `lock`.
-// Writers take turns by locking `lock`. Readers share a lock on the folder, which only puts off the
-// removal of old files.
+// Writers queue by locking `lock`. Anyone may delete that file, so they also lock the manifest for
+// each change. Readers share a lock on the folder, which only puts off the removal of old files.
 import bytes
 import crc
 import file_changes
@@ -32,6 +32,8 @@ pub DamagedRun is Shown {
   }
 }
 
+fn manifest_path(dir: Path) -> Path { "{dir}/manifest" }
+
 fn writers_lock(dir: Path) -> Path { "{dir}/lock" }
 
 // The slash keeps `io.lock` from making a file if the folder is gone. A path that ends in /. does
@@ -59,11 +61,11 @@ fn is_numbered_file(name: Str) -> Bool {
 // Makes an empty store. Files that have lost their manifest count as a store, to keep them safe.
 pub fn create(dir: Path, manifest: Manifest) {
   proved require manifest.is_well_numbered()
-  claim never uses files except [files.read, io.make_folders, io.lock, io.sync, save_manifest]
+  claim never uses files except [files.read, io.make_folders, io.lock, io.sync, io.save_new]
 
   // A store is never made over another.
   claim before io.list_names(_) { io.lock(writers_lock(dir), shared: false) returned _ }
-  claim before save_manifest(_, _) {
+  claim before io.save_new(_, _, _) {
     last io.list_names(dir) returned names
       and every name in names { name != "manifest" and not is_numbered_file(name) }
   }
@@ -71,23 +73,63 @@ pub fn create(dir: Path, manifest: Manifest) {
   io.make_folders(dir)
   _lock = io.lock(writers_lock(dir))
   if io.list_names(dir).any(name => name == "manifest" or is_numbered_file(name)) {
-    io.sync(dir)  // The run that made it may have been killed before it synced.
-    fail FolderError.already_a_store
+    refuse_to_create(dir)
   }
 
-  save_manifest(dir, manifest)
+  // There's no manifest to lock yet, so if `lock` was deleted, another may have come since.
+  io.save_new(manifest_path(dir), manifest_bytes(manifest)) catch io.Error { reason: :exists, .. } {
+    refuse_to_create(dir)
+  }
+}
+
+fn refuse_to_create(dir: Path) {
+  io.sync(dir)  // The run that made the store may have been killed before it synced.
+  fail FolderError.already_a_store
 }
 
 pub fn check_has_store(dir: Path) {
-  if not io.exists("{dir}/manifest") { fail FolderError.no_store }
+  if not io.exists(manifest_path(dir)) { fail FolderError.no_store }
 }
 
-// Waits until no other writer is at work, and keeps them out until the result is dropped.
+// Waits until no other writer is at work, and keeps them out until the result is dropped, or
+// someone deletes `lock`. So no change may rely on this alone.
 pub fn lock_for_writing(dir: Path) -> io.Lock {
   claim if succeeds { io.lock(writers_lock(dir), shared: false) returned _ }
 
   check_has_store(dir)
   io.lock(writers_lock(dir))
+}
+
+// Waits until no other writer is changing the store, and keeps them out until the result is dropped
+// or the manifest is saved. A save puts a new file at that name, which the next writer locks.
+pub fn lock_manifest(dir: Path) -> io.File {
+  claim never uses files except [files.read, io.open_to_write, io.File.lock]
+  claim before io.open_to_write(_, create, _) { not create }
+
+  // The file that's locked was still the manifest after the wait.
+  claim before io.stat(_) {
+    after io.open_to_write(_, _, _) returned _ { io.File.lock returned _ }
+  }
+
+  claim if succeeds {
+    last io.stat returned some(named)
+      and last io.File.stat returned locked
+      and named.is_same_file(locked)
+  }
+
+  loop {
+    file = io.open_to_write(
+      manifest_path(dir),
+      create: false,
+    ) catch io.Error { reason: :missing, .. } {
+      fail FolderError.no_store
+    }
+
+    file.lock()
+    if io.stat(manifest_path(dir)) is some(named) and named.is_same_file(file.stat()) {
+      return file
+    }
+  }
 }
 
 // Keeps every file that the manifest lists from now on, until the result is dropped.
@@ -99,13 +141,18 @@ pub fn lock_for_reading(dir: Path) -> io.Lock {
 }
 
 // The file is a checksum of four bytes, and then the manifest.
+fn manifest_bytes(manifest: Manifest) -> List<u8> {
+  body = bytes.encode(manifest)
+  concat([crc.crc32c(0, body).le_bytes(), body])
+}
+
 pub fn read_manifest(dir: Path) -> Manifest {
   claim if succeeds { result.is_well_numbered() }
   claim if succeeds {
     last io.read returned saved and saved.size >= 4 and saved.le32(0) == crc.crc32c(0, saved[4..])
   }
 
-  saved = io.read("{dir}/manifest") catch io.Error { reason: :missing, .. } {
+  saved = io.read(manifest_path(dir)) catch io.Error { reason: :missing, .. } {
     fail FolderError.no_store
   }
 
@@ -125,8 +172,7 @@ pub fn save_manifest(dir: Path, manifest: Manifest) {
   claim io.save.calls.size <= 1
   claim never uses files except [io.save]
 
-  body = bytes.encode(manifest)
-  io.save("{dir}/manifest", concat([crc.crc32c(0, body).le_bytes(), body]))
+  io.save(manifest_path(dir), manifest_bytes(manifest))
 }
 
 fn read_extent(dir: Path, name: Str, extent: Extent) -> List<u8> {
@@ -312,12 +358,13 @@ fn has_readers(dir: Path) -> Bool {
 
 fn remove_file(dir: Path, name: Str) { io.remove("{dir}/{name}", durable: false) }
 
-// Removes the logs and runs that were replaced, or that a killed writer left. The caller has to
-// hold the writers' lock. While there are readers, they're left for a later writer.
+// Removes the logs and runs that were replaced, or that a killed writer left. The caller mustn't
+// hold the manifest's lock. While there are readers, they're left for a later writer.
 pub fn remove_unused_files(dir: Path) {
   claim never uses files except [
     files.read,
     io.lock,
+    lock_manifest,
     io.sync,
     file_changes.remove_temps,
     remove_file,
@@ -335,6 +382,10 @@ pub fn remove_unused_files(dir: Path) {
   // That manifest is the one that's synced, and the one that a reader gets after the check.
   claim before read_manifest(_) { has_readers never called and io.sync never called }
 
+  // So no writer has a new file that it has yet to list.
+  claim before read_manifest(_) { lock_manifest(dir) returned _ }
+
+  _lock = lock_manifest(dir)
   manifest = read_manifest(dir)
   var live = Set.of(manifest.runs.map(run => run_name(run.file)))
   live.add(log_name(manifest.log))

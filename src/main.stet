@@ -14,9 +14,8 @@ import ./store
 import ./tally { Tally }
 import ./withdrawals { Withdrawal }
 
-// The claims on these five cover every manifest that's saved.
+// The claims on these four cover every manifest that replaces another.
 claim never uses folder.save_manifest except [
-  folder.create,
   store.write,
   store.withdraw_and_count,
   store.maintain,
@@ -31,12 +30,22 @@ claim never uses folder.append_to_log except [store.write, store.withdraw_and_co
 claim never uses files except [
   files.read,
   io.lock,
+  folder.lock_manifest,
   folder.create,
   folder.save_manifest,
   folder.append_to_log,
   folder.write_run,
   folder.remove_unused_files,
 ]
+
+// True if the manifest that was locked hasn't been replaced, which would let another writer in.
+spec fn is_alone() -> Bool {
+  folder.lock_manifest returned _ and folder.save_manifest never called
+}
+
+claim before folder.append_to_log(_, _, _) inside store.change_alone { is_alone() }
+claim before folder.write_run(_, _, _, _) inside store.change_alone { is_alone() }
+claim before folder.save_manifest(_, _) inside store.change_alone { is_alone() }
 
 // Keeps a paper mill's moisture and thickness scans, in order of reel and time.
 // FROM and TO are each REEL or REEL@TIME, and both are included. FROM alone is one reel or one

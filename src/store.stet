@@ -15,13 +15,25 @@ import ./withdrawals { Withdrawal }
 
 pub fn create(dir: Path, sizes: Sizes = Sizes {}) { folder.create(dir, Manifest { sizes }) }
 
-// Logs a change. The caller has to hold the writers' lock, and to have read the manifest under it.
-fn commit(dir: Path, take manifest: Manifest, change: Layer) {
-  proved require manifest.is_well_numbered()
+// Makes one change to the store while no other writer can, even if `lock` has been deleted. Saving
+// the manifest lets the next one in, so that has to be the last thing that `work` does.
+fn change_alone<T: Owned, E>(dir: Path, work: fn(edit Manifest) -> T fails E) -> T {
+  claim before folder.read_manifest(_) { folder.lock_manifest(dir) returned _ } except [work]
 
-  manifest.log = folder.append_to_log(dir, manifest.log, change)
-  manifest.logged_entries += change.entry_count()
-  folder.save_manifest(dir, manifest)
+  _lock = folder.lock_manifest(dir)
+  var manifest = folder.read_manifest(dir)
+  work(edit manifest)
+}
+
+// Logs a change, and returns the manifest from just before it.
+fn commit(dir: Path, change: Layer) -> Manifest {
+  change_alone(dir, (edit manifest) => {
+    was = copy manifest
+    manifest.log = folder.append_to_log(dir, manifest.log, change)
+    manifest.logged_entries += change.entry_count()
+    folder.save_manifest(dir, manifest)
+    was
+  })
 }
 
 // Logs a batch of scans or a withdrawal. It's durable once this returns. After a kill or a failure,
@@ -41,7 +53,7 @@ pub fn write(dir: Path, change: Layer) {
 
   _lock = folder.lock_for_writing(dir)
   folder.remove_unused_files(dir)  // A compaction that was killed may have filled the disk.
-  commit(dir, folder.read_manifest(dir), change)
+  _ = commit(dir, change)
 }
 
 // A claim can't name a callback's calls, so they all go through here.
@@ -181,8 +193,7 @@ pub fn withdraw_and_count<E>(
   turn = folder.lock_for_writing(dir)
   folder.remove_unused_files(dir)  // This would remove nothing if we were already a reader.
   _lock = folder.lock_for_reading(dir)
-  was = folder.read_manifest(dir)
-  commit(dir, was, Layer.of_withdrawal(withdrawal))
+  was = commit(dir, Layer.of_withdrawal(withdrawal))
   _ = take turn
   acknowledge()
   taken = count_readings(dir, was, withdrawal)
@@ -228,8 +239,8 @@ fn flush(dir: Path, edit manifest: Manifest) {
   claim before folder.write_run(_, number, _, _) { is_free(number, old manifest) }
   claim before folder.save_manifest(_, saved) { is_free(saved.log.number, old manifest) }
 
+  if manifest.logged_entries == 0 { return }
   logged = folder.read_log(dir, manifest.log)
-  if logged.entry_count() == 0 { return }
   add_pending(edit manifest, logged.selective)
   add_top_run(dir, edit manifest, logged.without_selective())
   manifest.log = Extent { number: manifest.take_number() }
@@ -239,64 +250,71 @@ fn flush(dir: Path, edit manifest: Manifest) {
   folder.save_manifest(dir, manifest)
 }
 
-// Takes a writer's turn to rearrange the store's files, and removes those that end up unused.
-fn rearrange<E>(dir: Path, work: fn(edit Manifest) fails E) {
-  claim before folder.read_manifest(_) { folder.lock_for_writing(dir) returned _ } except [work]
-
-  _lock = folder.lock_for_writing(dir)
-  var manifest = folder.read_manifest(dir)
-  work(edit manifest) catch e {
+// Makes one flush or merge, and removes the files that end up unused.
+fn rearrange<T: Owned, E>(dir: Path, work: fn(edit Manifest) -> T fails E) -> T {
+  outcome = change_alone(dir, work) catch e {
     // What it wrote may have filled the disk. The first failure is the one to report.
     folder.remove_unused_files(dir) catch _ {}
     fail e
   }
 
   folder.remove_unused_files(dir)
+  outcome
 }
 
-fn run_due_compactions(dir: Path, edit manifest: Manifest, damaged: [Extent] = []) {
-  proved require manifest.is_well_numbered()
-  claim before folder.save_manifest(_, saved) { only_rearranges(saved, old manifest) }
+// Makes the flush or the merge that's due next. Returns false if there's none.
+fn do_next_due(dir: Path, damaged: [Extent] = []) -> Bool {
+  claim before folder.save_manifest(_, saved) {
+    last folder.read_manifest returned was and only_rearranges(saved, was)
+  }
+
   claim before folder.read_run_bytes(_, file) { not damaged.has(file) }
 
-  while planning.next_due(manifest.runs, manifest.sizes, damaged) is some(plan) {
-    invariant manifest.is_well_numbered() and only_rearranges(manifest, old manifest)
+  rearrange(dir, (edit manifest) => {
+    if manifest.logged_entries >= manifest.sizes.run_size {
+      flush(dir, edit manifest)
+    } else {
+      plan = planning.next_due(manifest.runs, manifest.sizes, damaged) else return false
+      compaction.carry_out(dir, edit manifest, plan)
+    }
 
-    compaction.carry_out(dir, edit manifest, plan)
-  }
+    true
+  })
 }
 
 // Flushes the log if it's full, and compacts the levels that are. Call this after a write, once
 // that has been acknowledged. Merges that need one of the `damaged` runs are left for later.
 pub fn maintain(dir: Path, damaged: [Extent] = []) {
+  claim before folder.read_manifest(_) { folder.lock_for_writing(dir) returned _ }
   claim before folder.save_manifest(_, saved) {
-    any folder.read_manifest returned was { only_rearranges(saved, was) }
+    last folder.read_manifest returned was and only_rearranges(saved, was)
   }
 
   // A run that's known to be damaged is never tried again.
   claim before folder.read_run_bytes(_, file) { not damaged.has(file) }
 
-  rearrange(dir, (edit manifest) => {
-    if manifest.logged_entries >= manifest.sizes.run_size { flush(dir, edit manifest) }
-    run_due_compactions(dir, edit manifest, damaged)
-  })
+  _lock = folder.lock_for_writing(dir)
+  while do_next_due(dir, damaged) {}
 }
 
 // Flushes the log, and merges `level` into the next. With no level it merges them all, which leaves
 // no withdrawal, and no scan that's hidden.
 pub fn compact(dir: Path, level: Size? = none) {
+  claim before folder.read_manifest(_) { folder.lock_for_writing(dir) returned _ }
   claim before folder.save_manifest(_, saved) {
-    any folder.read_manifest returned was { only_rearranges(saved, was) }
+    last folder.read_manifest returned was and only_rearranges(saved, was)
   }
 
+  _lock = folder.lock_for_writing(dir)
+  rearrange(dir, (edit manifest) => flush(dir, edit manifest))
   rearrange(dir, (edit manifest) => {
-    flush(dir, edit manifest)
     requested = match level {
       some(source) => planning.whole_level(manifest.runs, source)
       none => planning.all_levels(manifest.runs)
     }
 
     if requested is some(plan) { compaction.carry_out(dir, edit manifest, plan) }
-    run_due_compactions(dir, edit manifest)
   })
+
+  while do_next_due(dir) {}
 }
