@@ -1,11 +1,5 @@
 # Notes
 
-## Open questions about the spec
-- What should `withdraw --count` do if a run that it needs for the count is damaged? The numbers
-  can't be known then, and rule 10 says that the withdrawal has to be made. So it's made, and no
-  numbers are given. They can't be had later, even once the run is put back. Refusing would keep
-  them, but would leave the faulty readings in the store.
-
 ## Rules that must always hold
 1. A reading that I withdrew never comes back.
 2. A corrected scan that I load after a withdrawal stays visible.
@@ -58,7 +52,7 @@
   the same withdrawal again takes nothing more.
 - The count needs the runs that a read of the same range and hours would. If one is damaged, the
   command prints `withdrawn` and no numbers, names the file on standard error, does the merges that
-  don't need that run, and exits with 3.
+  don't need that run, and exits with 3. The numbers can't be had later, even once it's put back.
 - Withdrawing a range or hours that have no scans succeeds. No withdrawal hides what's loaded later,
   even within its hours.
 - Whatever is loaded after a withdrawal is visible, even if it has the values that were withdrawn.
