@@ -165,3 +165,28 @@ test "each sensor is withdrawn for its own hours, and corrected alone" {
     expect output_of("read second") == printed
   })
 }
+
+test "a second --since or --until is refused, and takes nothing" {
+  scans = """
+    7,2027-01-06T08:00:00.000Z,41.9,104
+    7,2027-01-06T10:00:00.000Z,6.4,104
+    7,2027-01-06T12:00:00.000Z,43,104
+
+    """
+  (command, named) = each(
+    ("withdraw mill --since T07 --until T09 --since T11 --until T13", "--since"),
+    ("withdraw mill 7 --until T09 --until T11 --count", "--until"),
+    ("read mill --since T09 --since T09", "--since"),
+  )
+  words = command.words().map(word => {
+    if word.starts_with("T") { "2027-01-06{word}:00:00Z" } else { Text(word) }
+  })
+
+  scenarios.run(main.main, autostart: false, () => {
+    _ = output_of("create mill --run-size 3")
+    expect output_of("load mill", scans) == "stored 3 scans, through line 3\n"
+    ended = run_command(words.join(" "))
+    expect ended.exit_code == 2 and ended.stdout == "" and ended.stderr.contains(named)
+    expect output_of("read mill") == heading + scans
+  })
+}
