@@ -1,6 +1,6 @@
 // These tests read and withdraw by hours, and by sensor, with the real command.
 import server/scenarios { run_command }
-import ./commands { heading, output_of, row }
+import ./commands { heading, output_of, row, took }
 import ./main
 
 with scenarios
@@ -188,5 +188,57 @@ test "a second --since or --until is refused, and takes nothing" {
     ended = run_command(words.join(" "))
     expect ended.exit_code == 2 and ended.stdout == "" and ended.stderr.contains(named)
     expect output_of("read mill") == heading + scans
+  })
+}
+
+data Bound { is_since: Bool, minute: Minute, is_joined: Bool }
+type Minute = Int where 0 <= it <= 3
+type Bounds = List<Bound> where it.size <= 4
+
+fn Bound.name(self) -> Str {
+  if @is_since { "--since" } else { "--until" }
+}
+
+fn Bound.allows(self, minute: Int) -> Bool {
+  if @is_since { minute >= @minute } else { minute <= @minute }
+}
+
+test "a read or a withdrawal heeds every time that it's given, or is refused" (bounds: Bounds) {
+  set_time_limit(120s)
+  verb = each("read", "withdraw", "withdraw --count")
+  options =
+    bounds.map(bound => "{bound.name()}{if bound.is_joined { "=" } else { " " }}{at(bound.minute)}")
+  half = options.size / 2
+  command = "{verb} {options[..half].join(" ")} db 0 9 {options[half..].join(" ")}"
+  repeated = bounds.filter(bound => bounds.count(other => other.name() == bound.name()) > 1)
+  with_store(() => {
+    if not repeated.is_empty() {
+      expect_refused(command)
+      expect repeated.any(bound => run_command(command).stderr.contains(bound.name()))
+      return
+    }
+
+    var inside = "", outside = ""
+    for (reel, minute, moisture) in [(3, 3, 8), (7, 0, 5), (7, 1, 6), (8, 2, 7)] {
+      text = row(reel, minute, moisture)
+      if bounds.all(bound => bound.allows(minute)) { inside.add(text) } else { outside.add(text) }
+    }
+
+    if inside.is_empty() {
+      expect_refused(command)  // Each minute has a scan, so the hours are backward.
+    } else if verb == "read" {
+      expect output_of(command) == heading + inside
+    } else {
+      expect output_of(command).starts_with("withdrawn\n")
+      expect output_of("read db") == heading + outside
+    }
+  })
+}
+
+test "the other options can still be repeated" {
+  with_store(() => {
+    expect output_of("load db --batch 1 --batch 2", row(9, 0, 5) + row(9, 1, 5))
+      == "stored 2 scans, through line 2\n"
+    expect output_of("withdraw db 9 --count --count --only moisture --only moisture") == took(2, 0)
   })
 }
