@@ -17,6 +17,7 @@
     from making it.
 11. Loading or withdrawing one measurement never changes, loses or brings back the other.
 12. The numbers that `withdraw --count` gives me are exactly the readings that this withdrawal took.
+13. A withdrawal that succeeds has ignored none of the times that I gave it.
 
 ## Other rules
 - A scan is a moisture, a thickness or both, for a reel's number and a time. It has no profile across
@@ -42,6 +43,8 @@
 - A withdrawal needs FROM, or else both `--since` and `--until`. One that has neither, a bad time,
   `--since` later than `--until`, and an unknown word after `--only` each exit with 2, print nothing
   on standard output and change nothing.
+- `read` and `withdraw` refuse a second `--since` or `--until` in the same way, even with the same
+  time, and name it on standard error.
 - `--only moisture --only thickness` takes both measurements.
 - A withdrawal is stored wholly or not at all, on all its reels.
 - `--count` counts a reading if a read would have shown it just before the withdrawal, and wouldn't

@@ -242,3 +242,10 @@ test "the other options can still be repeated" {
     expect output_of("withdraw db 9 --count --count --only moisture --only moisture") == took(2, 0)
   })
 }
+
+test "a store whose name looks like an option isn't taken for a repeat of it" {
+  with_store(() => {
+    _ = output_of("create -- --since")
+    expect output_of("read --since {at(0)} -- --since") == heading
+  })
+}

@@ -257,6 +257,7 @@ fn execute(command: Command) {
     print_status,
   ]
 
+  notation.refuse_repeated_times(Env.args().map(word => "{word}"))
   match command {
     :create(dir, sizes) => store.create(dir.path(), sizes)
     :load(dir, file, options) => load(dir.path(), file, options.batch)

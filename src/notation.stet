@@ -20,6 +20,8 @@ pub table Mistake | message: LogLine {
   no_measurement  | "a row needs a moisture, a thickness or both"
   backward_range  | "the range ends before it begins"
   backward_hours  | "--since is later than --until"
+  repeated_since  | "--since can only be given once"
+  repeated_until  | "--until can only be given once"
   open_withdrawal | "a withdrawal needs FROM, or else both --since and --until"
 }
 
@@ -97,6 +99,15 @@ pub fn parse_range(from: Str, to: Str?) -> Range {
   end = parse_place(to else from).end
   if end <= start { fail Mistake.backward_range }
   Range { start, end }
+}
+
+// `cli.read` keeps an option's last value, and drops the others in silence. It can only refuse the
+// repeats of every option, and its help would invite those of a List. So this looks at a command
+// line that it has accepted, where any word before `--` that looks like an option is one.
+pub fn refuse_repeated_times(words: [Text]) {
+  names = words[..words.find("--") else words.size].map(word => word.cut('=').0)
+  if names.count(name => name == "--since") > 1 { fail Mistake.repeated_since }
+  if names.count(name => name == "--until") > 1 { fail Mistake.repeated_until }
 }
 
 pub fn parse_hours(since: Str?, until: Str?) -> Hours {
