@@ -1,6 +1,9 @@
 // These tests use the real command to check a store for damage.
-import server/scenarios { CommandResult, remove_file, run_command, write_file }
-import ./commands { output_of }
+import sim
+import server/scenarios {
+  CommandResult, main_host, read_file_bytes, remove_file, run_command, write_file,
+}
+import ./commands { minute_0, output_of, row }
 import ./main
 
 with scenarios
@@ -37,5 +40,105 @@ test "status counts a run that's lost, and then names it" {
       stdout: "log: 0 entries\nlevel 0: 1 run, 3 scans, 0 withdrawals, 88 bytes\n",
       stderr: warning,
     }
+  })
+}
+
+// There are runs at three levels, one of them wholly withdrawn, and two records in the log.
+fn with_deep_store(scene: fn()) {
+  scenarios.run(main.main, autostart: false, files: [("new.csv", row(9, 0, 8))], () => {
+    _ = output_of("create mill --run-size 3")
+    for reel in 1..=2 {
+      _ = output_of("load mill", row(reel, 0, 5) + row(reel, 1, 5))
+      for level in 0..3 - reel { _ = output_of("compact mill --level {level}") }
+    }
+
+    _ = output_of("load mill", row(3, 0, 5) + row(3, 1, 5) + row(3, 2, 5))
+    _ = output_of("withdraw mill 1")
+    _ = output_of("withdraw mill {minute_0}")
+    scene()
+  })
+}
+
+fn all_files() -> Map<Text, List<u8>> { main_host().edit_disk((edit disk) => disk.files) }
+
+fn runs_and_logs() -> List<Text> {
+  names = all_files().keys().filter_map(path => path.cut_text("mill/").1.map(name => Text(name)))
+  names.filter(name => name.ends_with(".run") or name.ends_with(".wal")).sorted()
+}
+
+type Harm = changed(at: u16) | cut(at: u16) | lengthened | removed | unreadable
+
+// Returns false if it does no damage. A log ignores what follows it, which a killed writer leaves.
+fn damage(name: Str, harm: Harm) -> Bool {
+  path = "mill/{name}"
+  var contents = read_file_bytes(path) else panic("it was listed")
+  match harm {
+    :changed(at) => contents[Int(at) % contents.size] ^= 1
+    :cut(at) => contents.truncate(Int(at) % contents.size)
+    :lengthened => contents.push(0)
+    :removed | :unreadable => {}
+  }
+
+  write_file(path, contents)
+  if harm is :removed { remove_file(path) }
+  if harm is :unreadable { main_host().edit_disk((edit disk) => disk.denied.push(path)) }
+  harm is not :lengthened or name.ends_with(".run")
+}
+
+test "status names just the damaged files, once each, and changes nothing" (harms: [Harm?; 4]) {
+  set_time_limit(120s)
+  with_deep_store(() => {
+    (report, names) = (output_of("status mill"), runs_and_logs())
+    expect names.size == harms.size
+    var damaged = List<Text>()
+    for at, name in names {
+      if harms[at] is some(harm) and damage(name, harm) { damaged.push(name) }
+    }
+
+    // These aren't in use, and status doesn't need the lock.
+    for name in ["000001.run", "000099.wal"] { write_file("mill/{name}", "left by a kill") }
+    remove_file("mill/lock")
+
+    files = all_files()
+    ended = run_command("status mill")
+    expect ended.stdout == report and ended.exit_code == if damaged.is_empty() { 0 } else { 3 }
+    expect ended.stderr.lines().size == damaged.size
+    expect damaged.all(name => ended.stderr.contains(name))
+    expect all_files() == files
+  })
+}
+
+test "wherever status is, a writer doesn't wait for it, or make it see damage" {
+  set_time_limit(120s)
+  (writer, operation) = (each("load mill new.csv", "compact mill"), each(1..=50))
+  with_deep_store(() => {
+    (ended, written) = sim.pause_at_file_operation(
+      operation,
+      1h,
+      () => run_command("status mill"),
+      _ => {
+        started = Clock.monotonic()
+        _ = output_of(writer)
+        Clock.monotonic() - started
+      },
+    )
+
+    if operation == 50 { expect written is none }  // So no operation was left out.
+    expect ended.exit_code == 0 and ended.stderr == "" and (written else 0s) < 1m
+  })
+}
+
+test "wherever a writer is, status finds the store sound" {
+  set_time_limit(120s)
+  (writer, operation) = (each("load mill new.csv", "compact mill"), each(1..=400))
+  with_deep_store(() => {
+    (_, report) = sim.pause_at_file_operation(
+      operation,
+      1s,
+      () => output_of(writer),
+      _ => { output_of("status mill") },
+    )
+
+    if operation == 400 { expect report is none }
   })
 }
