@@ -18,6 +18,7 @@
 11. Loading or withdrawing one measurement never changes, loses or brings back the other.
 12. The numbers that `withdraw --count` gives me are exactly the readings that this withdrawal took.
 13. A withdrawal that succeeds has ignored none of the times that I gave it.
+14. If `status` exits with 0, no run in use was missing or damaged.
 
 ## Other rules
 - A scan is a moisture, a thickness or both, for a reel's number and a time. It has no profile across
@@ -63,8 +64,8 @@
   store's sizes are fixed then.
 - Every `compact` first flushes the log. A full one needs room for a second copy of the live scans.
   It leaves no withdrawal and no hidden reading, so `status` then counts a scan for each row.
-- A stalled read may keep replaced files on the disk, even those that it doesn't need. They stay
-  until the first write or compaction after it ends.
+- A stalled read or `status` may keep replaced files on the disk, even those that it doesn't need.
+  They stay until the first write or compaction after it ends.
 - If `lock` is deleted, the next writer makes it again. That writer may then get its turn between two
   merges of a compaction, and not only after the last.
 - A store has one writing account, unless its owner shares the lock. The file `lock` is private to
@@ -81,6 +82,9 @@
   with 3. If a bad line stops it, both are reported, and the exit code is 1.
 - A run that's missing or can't be read, as on a bad sector, counts as damaged. A damaged log or
   manifest, or a full disk, stops a load.
+- A run with bytes added at its end counts as damaged too, for `status` and for merges. A read never
+  comes to those bytes, and still gives its scans. Extra bytes at the end of the log aren't damage,
+  since a killed writer leaves them.
 - To mend a damaged run, put back a good copy of that one file. A run never changes, so an old copy
   will do. Until then the run stays in the store, and so does whatever hides its scans. The next
   withdrawal, compaction or load of any scans catches up on the merges. A load that has already

@@ -59,10 +59,14 @@ fn with_deep_store(scene: fn()) {
   })
 }
 
-fn all_files() -> Map<Text, List<u8>> { main_host().edit_disk((edit disk) => disk.files) }
+fn all_files() -> Map<Text, List<u8>> {
+  var files = main_host().edit_disk((edit disk) => disk.files)
+  files.retain((path, _) => path.starts_with("mill/"))
+  files
+}
 
 fn runs_and_logs() -> List<Text> {
-  names = all_files().keys().filter_map(path => path.cut_text("mill/").1.map(name => Text(name)))
+  names = all_files().keys().map(path => Text(path.trim_prefix("mill/")))
   names.filter(name => name.ends_with(".run") or name.ends_with(".wal")).sorted()
 }
 

@@ -94,7 +94,7 @@ fn Output.add(edit self, dir: Path, edit manifest: Manifest, layer: Layer) {
 fn write_outputs(dir: Path, edit manifest: Manifest, plan: Plan) -> List<Run> {
   proved require manifest.is_well_numbered()
   claim before folder.write_run(_, number, _, _) { is_free(number, old manifest) }
-  claim before folder.read_run_bytes(_, file) { plan.takes_any(old manifest.runs, [file]) }
+  claim before folder.use_run(file, _) { plan.takes_any(old manifest.runs, [file]) }
   claim manifest == Manifest { ..old manifest, next_number: manifest.next_number }
   claim manifest.next_number >= old manifest.next_number
   claim if succeeds {
@@ -169,7 +169,7 @@ pub fn carry_out(dir: Path, edit manifest: Manifest, plan: Plan) {
   }
 
   claim before folder.save_manifest(_, saved) { only_rearranges(saved, old manifest) }
-  claim before folder.read_run_bytes(_, file) { plan.takes_any(old manifest.runs, [file]) }
+  claim before folder.use_run(file, _) { plan.takes_any(old manifest.runs, [file]) }
 
   outputs = write_outputs(dir, edit manifest, plan)
   manifest = with_outputs(manifest, plan, outputs)

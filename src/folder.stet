@@ -175,18 +175,52 @@ pub fn save_manifest(dir: Path, manifest: Manifest) {
   io.save(manifest_path(dir), manifest_bytes(manifest))
 }
 
+fn open_listed(dir: Path, name: Str) -> io.File {
+  io.open("{dir}/{name}") catch io.Error { reason: :missing, .. } { fail FolderError.damaged(name) }
+}
+
 fn read_extent(dir: Path, name: Str, extent: Extent) -> List<u8> {
   claim if succeeds {
     result.size == extent.size and crc.crc32c(0, result) == extent.checksum
   }
 
-  file = io.open("{dir}/{name}") catch io.Error { reason: :missing, .. } {
-    fail FolderError.damaged(name)
-  }
-
-  contents = file.read_exact(0, extent.size) else fail FolderError.damaged(name)
+  contents = open_listed(dir, name).read_exact(0, extent.size) else fail FolderError.damaged(name)
   if crc.crc32c(0, contents) != extent.checksum { fail FolderError.damaged(name) }
   contents
+}
+
+const piece_size = 256 * 1024
+
+// Returns true if the file begins with the extent. It reads a piece at a time, to save memory.
+fn begins_with(file: io.File, extent: Extent) -> Bool {
+  claim every contents: List<u8> {
+    if succeeds and result and io.holds(file.name, contents) {
+      extent.size <= contents.size and crc.crc32c(0, contents[..extent.size]) == extent.checksum
+    }
+  }
+
+  var at = 0, checksum: u32 = 0
+  while at < extent.size {
+    invariant 0 <= at <= extent.size and every contents: List<u8> {
+      if io.holds(file.name, contents) {
+        at <= contents.size and checksum == crc.crc32c(0, contents[..at])
+      }
+    }
+
+    piece = file.read_exact(at, min(piece_size, extent.size - at)) else return false
+    (at, checksum) = (at + piece.size, crc.crc32c(checksum, piece))
+  }
+
+  checksum == extent.checksum
+}
+
+// Fails if the log is missing or damaged. What follows its extent was never committed.
+pub fn check_log(dir: Path, log: Extent) {
+  claim if succeeds and log.size > 0 { begins_with(extent: log) returned true }
+
+  if log.size > 0 and not begins_with(open_listed(dir, log_name(log)), log) {
+    fail FolderError.damaged(log_name(log))
+  }
 }
 
 // An empty log may have no file yet.
@@ -283,8 +317,9 @@ pub fn append_to_log(dir: Path, log: Extent, layer: Layer) -> Extent {
   Extent { ..log, size: log.size + record.size, checksum: crc.crc32c(log.checksum, record) }
 }
 
-fn read_run_bytes(dir: Path, file: Extent) -> List<u8> {
-  read_extent(dir, run_name(file), file) catch e {
+// Every use of a run's file goes through here, where any failure counts as damage.
+fn use_run<T: Owned>(file: Extent, use: fn(Str) -> T fails FolderError | io.Error) -> T {
+  use(run_name(file)) catch e {
     match e {
       FolderError(_) => fail DamagedRun { file }
       io.Error(error) => fail DamagedRun { file, read_error: error }
@@ -292,15 +327,26 @@ fn read_run_bytes(dir: Path, file: Extent) -> List<u8> {
   }
 }
 
-// Fails if the run's file doesn't match its checksum. This is far quicker than decoding it.
-pub fn check_run(dir: Path, run: Run) fails DamagedRun { _ = read_run_bytes(dir, run.file) }
+// Fails unless the run's file has just its size and checksum. This is far quicker than decoding it.
+pub fn check_run(dir: Path, run: Run) fails DamagedRun {
+  claim if succeeds {
+    last io.File.size returned run.file.size and begins_with(extent: run.file) returned true
+  }
+
+  use_run(run.file, name => {
+    file = open_listed(dir, name)
+    if file.size() != run.file.size or not begins_with(file, run.file) {
+      fail FolderError.damaged(name)
+    }
+  })
+}
 
 pub fn read_run(dir: Path, run: Run) -> Layer fails DamagedRun {
   claim if succeeds { result.lies_in(run.range) }
   claim if succeeds { read_extent(extent: run.file) returned _ }
   claim never uses files except [read_extent]
 
-  contents = read_run_bytes(dir, run.file)
+  contents = use_run(run.file, name => read_extent(dir, name, run.file))
   layer = bytes.try_decode<Layer>(contents) else fail DamagedRun { file: run.file }
   if layer.span() != run.range { fail DamagedRun { file: run.file } }
   layer

@@ -7,7 +7,7 @@ import ./compaction
 import ./folder
 import ./keys { Hours, Range, everything }
 import ./layer { Layer }
-import ./manifest { Extent, Sizes }
+import ./manifest { Extent, Manifest, Sizes }
 import ./notation { Mistake, ScanParser }
 import ./scans { Scan, Sensor }
 import ./store
@@ -56,7 +56,7 @@ type Command =
   | read(store: cli.File, from: Text?, to: Text?, Read)  // print a range as CSV, or everything
   | withdraw(store: cli.File, from: Text?, to: Text?, Withdraw)  // remove readings for good
   | compact(store: cli.File, Compact)  // merge the runs, and free what's withdrawn or replaced
-  | status(store: cli.File)  // show what the log and each level hold
+  | status(store: cli.File)  // show what the log and each level hold, and check their files
 
 Command is cli.Cli
 
@@ -99,8 +99,8 @@ Compact is cli.Cli
 
 data BadLine { number: Int, mistake: Mistake }
 
-// A command stored all that it was given, but met damaged runs, which it has already reported.
-data WrotePastDamage {}
+// A command did all that it was asked to, but met damaged files, which it has already reported.
+data ReportedDamage {}
 
 // Makes a change durable, and only then says so.
 fn write_and_acknowledge(dir: Path, change: Layer, acknowledgment: Str) {
@@ -134,7 +134,7 @@ fn withdraw_and_count(dir: Path, withdrawal: Withdrawal) {
   taken = store.withdraw_and_count(dir, withdrawal, print_withdrawn) catch folder.DamagedRun(run) {
     Log.line("historian: the readings were withdrawn, but can't be counted: {run}")
     store.maintain(dir, [run.file])
-    fail WrotePastDamage {}
+    fail ReportedDamage {}
   }
 
   print_taken(taken)
@@ -188,7 +188,7 @@ fn each_line_with_ending<E>(file: cli.File?, handle: fn([u8]) fails E) {
 // Stops at the first bad line, after storing all that came before it.
 // The sheet can't be scanned twice, so `folder.DamagedRun` must never be among these failures.
 fn load(dir: Path, file: cli.File?, batch_size: BatchSize)
-    fails BadLine | WrotePastDamage | folder.FolderError | io.Error {
+    fails BadLine | ReportedDamage | folder.FolderError | io.Error {
   claim never uses store.maintain except [Loader.maintain]
 
   folder.check_has_store(dir)
@@ -208,7 +208,7 @@ fn load(dir: Path, file: cli.File?, batch_size: BatchSize)
 
   loader.store_batch(dir)
   if loader.count == 0 { print_no_scans() }
-  if not loader.damaged.is_empty() { fail WrotePastDamage {} }
+  if not loader.damaged.is_empty() { fail ReportedDamage {} }
 }
 
 fn print_no_scans() { io.write_stdout("the input has no scans\n") }
@@ -226,8 +226,7 @@ fn print_scans(dir: Path, range: Range, hours: Hours) {
 }
 
 // The counts are of what's stored, so they include scans that a newer level hides.
-fn print_status(dir: Path) {
-  manifest = folder.read_manifest(dir)
+fn print_status(manifest: Manifest) {
   var report = "log: {manifest.logged_entries.with_noun("entry", "entries")}\n"
   for runs in manifest.runs.reversed().chunks_by(run => run.level) {
     counts = [
@@ -245,6 +244,35 @@ fn print_status(dir: Path) {
   }
 
   io.write_stdout(report)
+}
+
+// Prints the counts, and then names each file in use that's missing or damaged.
+fn show_and_check(dir: Path) {
+  claim never uses files except [files.read, folder.lock_for_reading]
+  claim before folder.read_manifest(_) { folder.lock_for_reading(dir) returned _ }
+  claim if succeeds {
+    last folder.read_manifest(dir) returned manifest
+      and folder.check_log(dir, manifest.log) returned _
+      and every run in manifest.runs { folder.check_run(dir, run) returned _ }
+  }
+
+  _lock = folder.lock_for_reading(dir)  // So a run that a writer replaces isn't taken for lost.
+  manifest = folder.read_manifest(dir)
+  print_status(manifest)
+  var is_sound = true
+  folder.check_log(dir, manifest.log) catch problem {
+    Log.line("historian: {problem}")
+    is_sound = false
+  }
+
+  for run in manifest.runs {
+    folder.check_run(dir, run) catch problem {
+      Log.line("historian: {problem}")
+      is_sound = false
+    }
+  }
+
+  if not is_sound { fail ReportedDamage {} }
 }
 
 fn execute(command: Command) {
@@ -277,7 +305,7 @@ fn execute(command: Command) {
       store.maintain(dir.path())
     }
     :compact(dir, options) => store.compact(dir.path(), options.level)
-    :status(dir) => print_status(dir.path())
+    :status(dir) => show_and_check(dir.path())
   }
 }
 
@@ -286,7 +314,7 @@ fn main() -> u8 {
   execute(command) catch e {
     return match e {
       BadLine(bad) => io.report(1, "historian: line {bad.number}: {bad.mistake.message}")
-      WrotePastDamage(_) => 3
+      ReportedDamage(_) => 3
       Mistake(mistake) => io.report(2, "historian: {mistake.message}")
       folder.FolderError(problem) => io.report(3, "historian: {problem}")
       folder.DamagedRun(problem) => io.report(3, "historian: {problem}")

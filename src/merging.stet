@@ -47,7 +47,7 @@ pub spec fn Merge.is_from(self, contents: Contents) -> Bool {
 // Returns the next window, and the layer that the runs make there.
 pub fn Merge.next(edit self, dir: Path) -> (Range, Layer) {
   require not @is_done()
-  claim before folder.read_run_bytes(_, file) {
+  claim before folder.use_run(file, _) {
     any run in old @runs { run.file == file }
   }
 

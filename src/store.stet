@@ -177,7 +177,7 @@ pub fn withdraw_and_count<E>(
   }
 
   // No run is read until the withdrawal is safe, and a reader's lock keeps the old ones.
-  claim before folder.read_run_bytes(_, _) { folder.save_manifest returned _ }
+  claim before folder.use_run(_, _) { folder.save_manifest returned _ }
   claim before folder.save_manifest(_, _) { folder.lock_for_reading(dir) returned _ }
 
   // The numbers are of the readings that were there just before its one save, and not just after.
@@ -268,7 +268,7 @@ fn do_next_due(dir: Path, damaged: [Extent] = []) -> Bool {
     last folder.read_manifest returned was and only_rearranges(saved, was)
   }
 
-  claim before folder.read_run_bytes(_, file) { not damaged.has(file) }
+  claim before folder.use_run(file, _) { not damaged.has(file) }
 
   rearrange(dir, (edit manifest) => {
     if manifest.logged_entries >= manifest.sizes.run_size {
@@ -291,7 +291,7 @@ pub fn maintain(dir: Path, damaged: [Extent] = []) {
   }
 
   // A run that's known to be damaged is never tried again.
-  claim before folder.read_run_bytes(_, file) { not damaged.has(file) }
+  claim before folder.use_run(file, _) { not damaged.has(file) }
 
   _lock = folder.lock_for_writing(dir)
   while do_next_due(dir, damaged) {}

@@ -1,5 +1,5 @@
 #!/usr/bin/env python3
-"""Loads, withdraws and compacts at once with real locks, while `lock` is deleted again and again."""
+"""Loads, withdraws, compacts and checks a store at once, while `lock` keeps being deleted."""
 import concurrent.futures
 import contextlib
 import os
@@ -44,7 +44,7 @@ with concurrent.futures.ThreadPoolExecutor(8) as pool:
         pool.submit(run, "load", "db", "--batch", "20", rows=rows_of(range(first, first + REELS)))
         for first in (REELS, 2 * REELS)
     ]
-    actions = [delete_lock, lambda: run("compact", "db")]
+    actions = [delete_lock, lambda: run("compact", "db"), lambda: run("status", "db")]
     for job in writers + [pool.submit(repeat_during, writers, action) for action in actions]:
         job.result()
 
