@@ -146,3 +146,17 @@ test "wherever a writer is, status finds the store sound" {
     if operation == 400 { expect report is none }
   })
 }
+
+test "a full compaction names the only run if it's lost, and a good copy mends the store" {
+  with_lone_run(() => {
+    if each(true, false) { _ = output_of("compact mill") }
+    rows = output_of("read mill")
+    good_copy = read_file_bytes("mill/000002.run") else panic("the log was flushed")
+    lose_lone_run()
+    expect run_command("compact mill") == CommandResult { exit_code: 3, stderr: warning }
+
+    write_file("mill/000002.run", good_copy)
+    _ = output_of("compact mill")
+    expect output_of("read mill") == rows
+  })
+}
