@@ -160,3 +160,34 @@ test "a full compaction names the only run if it's lost, and a good copy mends t
     expect output_of("read mill") == rows
   })
 }
+
+type RunCount = Int where 1 <= it <= 3
+type Level = Int where 0 <= it <= 3
+
+test "a full compaction never passes over a damaged run" (
+  count: RunCount,
+  levels: [Level; 3],
+  choice: u8,
+  harm: Harm,
+) {
+  set_time_limit(120s)
+  scenarios.run(main.main, autostart: false, () => {
+    _ = output_of("create mill --run-size 1")
+    for reel in 0..count {
+      _ = output_of("load mill", row(reel, 0, 5))
+      for level in 0..levels[reel] { _ = output_of("compact mill --level {level}") }
+    }
+
+    (rows, names) = (output_of("read mill"), runs_and_logs())
+    name = names[Int(choice) % names.size]
+    good_copy = read_file_bytes("mill/{name}") else panic("it was listed")
+    expect damage(name, harm)
+    ended = run_command("compact mill")
+    expect ended.exit_code == 3 and ended.stdout == "" and ended.stderr.contains(name)
+
+    main_host().edit_disk((edit disk) => disk.denied.clear())
+    write_file("mill/{name}", good_copy)
+    for command in ["compact mill", "status mill"] { _ = output_of(command) }
+    expect output_of("read mill") == rows
+  })
+}

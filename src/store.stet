@@ -305,6 +305,15 @@ pub fn compact(dir: Path, level: Size? = none) {
     last folder.read_manifest returned was and only_rearranges(saved, was)
   }
 
+  // A full one has checked every run that the store had once its log was flushed.
+  claim if succeeds and level is none {
+    any planning.all_levels(runs) returned _ {
+      every run in runs { folder.check_run(dir, run) returned _ }
+    }
+  }
+
+  claim before planning.all_levels(runs) { last folder.read_manifest returned was and runs == was.runs }
+
   _lock = folder.lock_for_writing(dir)
   rearrange(dir, (edit manifest) => flush(dir, edit manifest))
   rearrange(dir, (edit manifest) => {
