@@ -18,7 +18,7 @@
 11. Loading or withdrawing one measurement never changes, loses or brings back the other.
 12. The numbers that `withdraw --count` gives me are exactly the readings that this withdrawal took.
 13. A withdrawal that succeeds has ignored none of the times that I gave it.
-14. If `status` exits with 0, no run in use was missing or damaged.
+14. If `status` or a full `compact` exits with 0, no run in use was missing or damaged.
 
 ## Other rules
 - A scan is a moisture, a thickness or both, for a reel's number and a time. It has no profile across
@@ -76,7 +76,8 @@
   right. It needs each run whose range overlaps its own, even where the scans were withdrawn or
   are outside its hours.
 - A `compact` that meets a damaged file fails with 3. So does a withdrawal, after it has printed
-  `withdrawn`. A merge that only moves a run down a level doesn't read it.
+  `withdrawn`. A merge that only moves a run down a level doesn't read it, but a full `compact` checks
+  every run, even a lone one.
 - When a load's merge meets a damaged run, the load names the file at once on standard error, once
   for each file. It stores all its input, does the merges that don't need that run, and exits
   with 3. If a bad line stops it, both are reported, and the exit code is 1.

@@ -95,6 +95,10 @@ fn write_outputs(dir: Path, edit manifest: Manifest, plan: Plan) -> List<Run> {
   proved require manifest.is_well_numbered()
   claim before folder.write_run(_, number, _, _) { is_free(number, old manifest) }
   claim before folder.use_run(file, _) { plan.takes_any(old manifest.runs, [file]) }
+  claim if succeeds and plan.is_full {
+    every run in old manifest.runs { not plan.takes(run) or folder.check_run(dir, run) returned _ }
+  }
+
   claim manifest == Manifest { ..old manifest, next_number: manifest.next_number }
   claim manifest.next_number >= old manifest.next_number
   claim if succeeds {
@@ -120,6 +124,7 @@ fn write_outputs(dir: Path, edit manifest: Manifest, plan: Plan) -> List<Run> {
   // It keeps its number, so the pending ones still apply to it.
   if inputs is [only] and only.withdrawal_count == 0 {
     if not plan.is_full or manifest.pending.is_empty() {
+      if plan.is_full { folder.check_run(dir, only) }
       return [Run { ..only, level: plan.target }]
     }
   }

@@ -312,7 +312,9 @@ pub fn compact(dir: Path, level: Size? = none) {
     }
   }
 
-  claim before planning.all_levels(runs) { last folder.read_manifest returned was and runs == was.runs }
+  claim before planning.all_levels(runs) {
+    last folder.read_manifest returned was and runs == was.runs
+  }
 
   _lock = folder.lock_for_writing(dir)
   rearrange(dir, (edit manifest) => flush(dir, edit manifest))
