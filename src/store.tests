@@ -342,3 +342,11 @@ test "a counted withdrawal first frees the disk that a killed compaction filled"
   _ = withdraw_and_count("db", Withdrawal { range: everything }, () => {})
   expect io.list_names("db") == ["000001.wal", "lock", "manifest"]
 }
+
+test "a full compaction cuts a lone run that's larger than the store's size" {
+  create("db", Sizes { run_size: 3 })
+  var model = Model.new()
+  take_step(edit model, :change(:load([0, 1, 2, 3, 4, 5, 6, 7])))
+  take_step(edit model, :compact_all)
+  expect runs().map(run => run.scan_count) == [3, 3, 2]
+}
