@@ -68,6 +68,16 @@ test "a compaction that's cut short loses no pending withdrawal" {
   })
 }
 
+test "a batch of several runs that's cut short is stored wholly or not at all" {
+  set_time_limit(300s)
+  rows = List.filled_by(17_000, reel => row(reel, 0, 5)).join("")
+  scenarios.run(main.main, autostart: false, () => {
+    _ = output_of("create db --run-size 6000")
+    reads: [Text] = ["read db 5999 6000", "read db 16999"]
+    check_all_or_nothing("load db --batch 17000", input: rows, reads: reads)
+  })
+}
+
 // The brimming store's log already has a file. Here the write has to make one, and a manifest that
 // outlived that file's name would leave a store that can't be read.
 test "the first write to a log happens wholly or not at all" {

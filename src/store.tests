@@ -5,7 +5,7 @@ import system { FakeDisk }
 import ./keys { all_hours, everything }
 import ./manifest { Extent, Pending, Run }
 import ./samples { Model, Row, Stretch, Times, Write }
-import ./scans { Sensor }
+import ./scans { Measurement, Sensor }
 import ./withdrawals { Withdrawal }
 
 with Fs, Disk, FileInfo, FileControl = FakeDisk.new()
@@ -49,6 +49,7 @@ fn take_step(edit model: Model, step: Step) {
       compact("db")
       expect runs().all(run => run.withdrawal_count == 0) and pending_count() == 0
       expect runs().sum(run => run.scan_count) == model.read().size
+      expect runs().all(run => run.scan_count <= folder.read_manifest("db").sizes.run_size)
     }
   }
 
@@ -349,4 +350,53 @@ test "a full compaction cuts a lone run that's larger than the store's size" {
   take_step(edit model, :change(:load([0, 1, 2, 3, 4, 5, 6, 7])))
   take_step(edit model, :compact_all)
   expect runs().map(run => run.scan_count) == [3, 3, 2]
+}
+
+fn on_reel(reel: Size) -> Key { Key { reel, time: Moment.epoch() } }
+
+// Scans on reels from 0 up, one on each.
+fn many_scans(count: Size, value: Int) -> List<Scan> {
+  reading = Measurement.units(value)
+  List.filled_by(count, reel => Scan { key: on_reel(reel), moisture: reading, thickness: reading })
+}
+
+type LargeSize = Int where 1_000 <= it <= 12_000
+type LargeCount = Int where 0 <= it <= 30_000
+
+// A read holds whole runs in memory. The log may have one scan short of a run when a batch comes.
+test "no batch leaves a larger run than the default one can, or loses a withdrawal in its log" (
+  run_size: LargeSize,
+  count: LargeCount,
+  withdrawn_from: LargeCount,
+  only: Sensor?,
+) {
+  set_time_limit(120s)
+  create("db", Sizes { run_size })
+  older = many_scans(30_000, 1).filter(scan => scan.key.reel % 100 == 0)
+  write("db", Layer.of_scans(older))
+  compact("db")
+  range = Range { start: on_reel(withdrawn_from), end: everything.end }
+  write("db", Layer.of_withdrawal(Withdrawal { range, only }))
+  write("db", Layer.of_scans(many_scans(count, 2)))
+  expected = scans_in(everything)
+
+  maintain("db")
+  expect runs().all(run => run.scan_count <= run_size - 1 + 10_000)
+  expect scans_in(everything) == expected
+  compact("db")
+  expect runs().all(run => run.scan_count <= run_size)
+  expect scans_in(everything) == expected
+}
+
+// More runs at level 0 would be merged more often.
+test "a log that the default batch filled becomes one run, whatever the run size" {
+  run_size = each(1, 1_000, 12_000)
+  create("db", Sizes { run_size })
+  scans = many_scans(run_size - 1 + 10_000, 1)
+  for batch in [scans[..run_size - 1], scans[run_size - 1..]] {
+    write("db", Layer.of_scans(batch))
+    maintain("db")
+  }
+
+  expect runs().map(run => (run.level, run.scan_count)) == [(0, scans.size)]
 }
