@@ -63,7 +63,10 @@
 - Only `create` makes a store, and it refuses a folder that has a manifest, runs or a log. The
   store's sizes are fixed then.
 - Every `compact` first flushes the log. A full one needs room for a second copy of the live scans.
-  It leaves no withdrawal and no hidden reading, so `status` then counts a scan for each row.
+  It leaves no withdrawal and no hidden reading, so `status` then counts a scan for each row. It also
+  leaves no run with more scans than the run size, even in a store from an older version.
+- However large its batch, a load leaves no larger run than the default batch can, which is 9,999
+  scans over the run size. So reading a reel costs about the same afterward.
 - A stalled read or `status` may keep replaced files on the disk, even those that it doesn't need.
   They stay until the first write or compaction after it ends.
 - If `lock` is deleted, the next writer makes it again. That writer may then get its turn between two

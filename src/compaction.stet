@@ -1,6 +1,6 @@
 // Carries out a compaction's plan: merges its runs, and writes the result as new ones.
 import ./contents { Contents, only_rearranges }
-import ./folder { is_durable, is_free }
+import ./folder { is_durable, is_free, is_numbered_between }
 import ./keys { Range }
 import ./layer { Entry, Layer }
 import ./manifest { Manifest, Run }
@@ -17,13 +17,6 @@ type Output { level: Size, pending: Layer = Layer.empty(), runs: List<Run> = [] 
 // What all that was added says of a cell.
 spec fn Output.entry(self, contents: Contents, cell: Cell) -> Entry {
   @pending.entry(cell).over(contents.of_runs(@runs, cell))
-}
-
-// True if every run so far was written with a number that was given out between these manifests.
-spec fn is_numbered_between(was: Manifest, now: Manifest) -> Bool {
-  was.next_number <= now.next_number and every folder.write_run(_, number, _, _) returned _ {
-    was.next_number <= number < now.next_number
-  }
 }
 
 fn Output.write(edit self, dir: Path, edit manifest: Manifest, layer: Layer) {
@@ -123,9 +116,13 @@ fn write_outputs(dir: Path, edit manifest: Manifest, plan: Plan) -> List<Run> {
   // A lone run goes down a level without being rewritten, unless it has withdrawals to discard.
   // It keeps its number, so the pending ones still apply to it.
   if inputs is [only] and only.withdrawal_count == 0 {
-    if not plan.is_full or manifest.pending.is_empty() {
-      if plan.is_full { folder.check_run(dir, only) }
-      return [Run { ..only, level: plan.target }]
+    moved = Run { ..only, level: plan.target }
+    if not plan.is_full { return [moved] }
+
+    // A full compaction only spares one that's sound, and that a rewrite would leave as it is.
+    if manifest.pending.is_empty() and only.scan_count <= manifest.sizes.run_size {
+      folder.check_run(dir, only)
+      return [moved]
     }
   }
 

@@ -395,6 +395,12 @@ pub spec fn is_free(number: Int, manifest: Manifest) -> Bool {
   not manifest.lists(number) and every write_run(_, taken, _, _) returned _ { taken != number }
 }
 
+// True if every run so far was written with a number that was given out between these manifests.
+pub spec fn is_numbered_between(was: Manifest, now: Manifest) -> Bool {
+  was.next_number <= now.next_number
+    and every write_run(_, number, _, _) returned _ { was.next_number <= number < now.next_number }
+}
+
 fn has_readers(dir: Path) -> Bool {
   claim if succeeds and not result { io.lock(readers_lock(dir), shared: false) returned _ }
 

@@ -2,7 +2,7 @@
 // So there's no separate recovery, and any number of processes can use a store together.
 import ./compaction
 import ./contents { Contents, only_rearranges }
-import ./folder { is_free }
+import ./folder { is_free, is_numbered_between }
 import ./keys { Hours, Key, Range }
 import ./layer { Layer }
 import ./manifest { Extent, Manifest, Sizes }
@@ -12,6 +12,8 @@ import ./planning
 import ./scans { Cell, Scan, in_order, reading_in }
 import ./tally { Cells, Tally, cells_in }
 import ./withdrawals { Withdrawal }
+
+pub const default_batch_size = 10_000
 
 pub fn create(dir: Path, sizes: Sizes = Sizes {}) { folder.create(dir, Manifest { sizes }) }
 
@@ -213,6 +215,7 @@ pub fn withdraw_and_count<E>(
 fn add_top_run(dir: Path, edit manifest: Manifest, layer: Layer) {
   proved require manifest.is_well_numbered()
   claim manifest.is_well_numbered()
+  claim is_numbered_between(old manifest, manifest)
   claim every contents: Contents {
     if succeeds and contents.matches_files() {
       every cell: Cell {
@@ -229,8 +232,48 @@ fn add_top_run(dir: Path, edit manifest: Manifest, layer: Layer) {
   manifest.runs = manifest.runs + [run]
 }
 
-// Writes the log out as a run at level 0, and starts an empty log. Its selective withdrawals go to
-// the manifest instead.
+// Writes a layer as the newest runs. A read holds whole runs in memory, so a large batch is cut to
+// the store's size. What the default batch leaves in the log stays whole, though it's a little
+// over, since more runs would be merged more often.
+fn add_top_runs(dir: Path, edit manifest: Manifest, layer: Layer) {
+  proved require manifest.is_well_numbered()
+  claim manifest.is_well_numbered()
+  claim every contents: Contents {
+    if succeeds and contents.matches_files() {
+      every cell: Cell {
+        older = contents.seen_by(old manifest).of_runs(old manifest.runs, cell)
+        contents.seen_by(manifest).of_runs(manifest.runs, cell) == layer.entry(cell).over(older)
+      }
+    }
+  }
+
+  span = layer.span() else return
+  run_size = manifest.sizes.run_size
+  is_large = layer.scans.size - default_batch_size >= run_size
+  cuts = if is_large { layer.cut_points(run_size) } else { [] }
+  var start = span.start
+  for end in cuts {
+    invariant span.start <= start and manifest.is_well_numbered()
+    invariant is_numbered_between(old manifest, manifest)
+    invariant every contents: Contents {
+      if contents.matches_files() {
+        every cell: Cell {
+          older = contents.seen_by(old manifest).of_runs(old manifest.runs, cell)
+          contents.seen_by(manifest).of_runs(manifest.runs, cell)
+            == if cell.key < start { layer.entry(cell).over(older) } else { older }
+        }
+      }
+    }
+
+    add_top_run(dir, edit manifest, layer.within(Range { start, end }))
+    start = end
+  }
+
+  add_top_run(dir, edit manifest, layer.within(Range { start, end: span.end }))
+}
+
+// Writes the log out to level 0, and starts an empty log. Its selective withdrawals go to the
+// manifest instead.
 fn flush(dir: Path, edit manifest: Manifest) {
   proved require manifest.is_well_numbered()
   claim if succeeds { manifest.is_well_numbered() }
@@ -242,7 +285,7 @@ fn flush(dir: Path, edit manifest: Manifest) {
   if manifest.logged_entries == 0 { return }
   logged = folder.read_log(dir, manifest.log)
   add_pending(edit manifest, logged.selective)
-  add_top_run(dir, edit manifest, logged.without_selective())
+  add_top_runs(dir, edit manifest, logged.without_selective())
   manifest.log = Extent { number: manifest.take_number() }
   manifest.logged_entries = 0
   prove only_rearranges(manifest, old manifest)
@@ -298,7 +341,7 @@ pub fn maintain(dir: Path, damaged: [Extent] = []) {
 }
 
 // Flushes the log, and merges `level` into the next. With no level it merges them all, which leaves
-// no withdrawal, and no scan that's hidden.
+// no withdrawal, no scan that's hidden, and no run that's over the store's size.
 pub fn compact(dir: Path, level: Size? = none) {
   claim before folder.read_manifest(_) { folder.lock_for_writing(dir) returned _ }
   claim before folder.save_manifest(_, saved) {
