@@ -410,13 +410,13 @@ fn has_readers(dir: Path) -> Bool {
 
 fn remove_file(dir: Path, name: Str) { io.remove("{dir}/{name}", durable: false) }
 
-// Removes the logs and runs that were replaced, or that a killed writer left. The caller mustn't
-// hold the manifest's lock. While there are readers, they're left for a later writer.
-pub fn remove_unused_files(dir: Path) {
+// Removes the logs and runs that were replaced, or that a killed writer left. The caller has to
+// have locked the manifest and then read it. While there are readers, they're left for a later
+// writer.
+pub fn remove_unused_files(dir: Path, manifest: Manifest) {
   claim never uses files except [
     files.read,
     io.lock,
-    lock_manifest,
     io.sync,
     file_changes.remove_temps,
     remove_file,
@@ -426,19 +426,10 @@ pub fn remove_unused_files(dir: Path) {
   // It only removes a numbered file that the manifest doesn't list.
   claim before remove_file(_, name) {
     is_numbered_file(name)
-      and last read_manifest(dir) returned manifest
       and name != log_name(manifest.log)
       and every run in manifest.runs { name != run_name(run.file) }
   }
 
-  // That manifest is the one that's synced, and the one that a reader gets after the check.
-  claim before read_manifest(_) { has_readers never called and io.sync never called }
-
-  // So no writer has a new file that it has yet to list.
-  claim before read_manifest(_) { lock_manifest(dir) returned _ }
-
-  _lock = lock_manifest(dir)
-  manifest = read_manifest(dir)
   var live = Set.of(manifest.runs.map(run => run_name(run.file)))
   live.add(log_name(manifest.log))
   _ = file_changes.remove_temps(dir)

@@ -47,6 +47,11 @@ claim before folder.append_to_log(_, _, _) inside store.change_alone { is_alone(
 claim before folder.write_run(_, _, _, _) inside store.change_alone { is_alone() }
 claim before folder.save_manifest(_, _) inside store.change_alone { is_alone() }
 
+// Files are removed by the current manifest, which is also what a reader gets after the check.
+claim before folder.remove_unused_files(_, manifest) inside store.change_alone {
+  is_alone() and last folder.read_manifest returned current and manifest == current
+}
+
 // Keeps a paper mill's moisture and thickness scans, in order of reel and time.
 // FROM and TO are each REEL or REEL@TIME, and both are included. FROM alone is one reel or one
 // scan.

@@ -24,7 +24,13 @@ fn change_alone<T: Owned, E>(dir: Path, work: fn(edit Manifest) -> T fails E) ->
 
   _lock = folder.lock_manifest(dir)
   var manifest = folder.read_manifest(dir)
+  folder.remove_unused_files(dir, manifest)  // What was replaced or cut short may fill the disk.
   work(edit manifest)
+}
+
+// Removes the unused files, as every change does first.
+fn tidy(dir: Path) {
+  change_alone(dir, (edit _manifest) => {})
 }
 
 // Logs a change, and returns the manifest from just before it.
@@ -54,7 +60,6 @@ pub fn write(dir: Path, change: Layer) {
   }
 
   _lock = folder.lock_for_writing(dir)
-  folder.remove_unused_files(dir)  // A compaction that was killed may have filled the disk.
   _ = commit(dir, change)
 }
 
@@ -193,7 +198,7 @@ pub fn withdraw_and_count<E>(
   }
 
   turn = folder.lock_for_writing(dir)
-  folder.remove_unused_files(dir)  // This would remove nothing if we were already a reader.
+  tidy(dir)  // The commit will remove nothing, since by then we're a reader.
   _lock = folder.lock_for_reading(dir)
   was = commit(dir, Layer.of_withdrawal(withdrawal))
   _ = take turn
@@ -293,19 +298,16 @@ fn flush(dir: Path, edit manifest: Manifest) {
   folder.save_manifest(dir, manifest)
 }
 
-// Makes one flush or merge, and removes the files that end up unused.
+// Makes one flush or merge. The files that it replaces are removed by the next change.
 fn rearrange<T: Owned, E>(dir: Path, work: fn(edit Manifest) -> T fails E) -> T {
-  outcome = change_alone(dir, work) catch e {
+  change_alone(dir, work) catch e {
     // What it wrote may have filled the disk. The first failure is the one to report.
-    folder.remove_unused_files(dir) catch _ {}
+    tidy(dir) catch _ {}
     fail e
   }
-
-  folder.remove_unused_files(dir)
-  outcome
 }
 
-// Makes the flush or the merge that's due next. Returns false if there's none.
+// Makes the flush or the merge that's due next. If there's none, it only tidies, and returns false.
 fn do_next_due(dir: Path, damaged: [Extent] = []) -> Bool {
   claim before folder.save_manifest(_, saved) {
     last folder.read_manifest returned was and only_rearranges(saved, was)
