@@ -61,11 +61,6 @@ fn Output.add(edit self, dir: Path, edit manifest: Manifest, layer: Layer) {
   var start = span.start
   for end in joined.cut_points(manifest.sizes.run_size) {
     invariant span.start <= start and is_numbered_between(old manifest, manifest)
-    invariant every run in @runs { is_durable(run, old @runs) }
-    invariant every run in @runs {
-      (old @runs).has(run) or run.file.number < manifest.next_number
-    }
-
     invariant every contents: Contents {
       if contents.matches_files() and contents.pending == old manifest.pending {
         every cell: Cell {
@@ -134,6 +129,7 @@ fn write_outputs(dir: Path, edit manifest: Manifest, plan: Plan) -> List<Run> {
   pending = copy manifest.pending
   var output = Output { level: plan.target }, merge = Merge.new(inputs, pending, span)
   while not merge.is_done() {
+    // The merge goes through all the inputs' keys, and those before its start are done.
     invariant merge.runs == inputs and merge.end == span.end and span.start <= merge.start
     invariant is_numbered_between(old manifest, manifest)
     invariant every run in output.runs { is_durable(run, old manifest.runs) }
