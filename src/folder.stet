@@ -117,18 +117,15 @@ pub fn lock_manifest(dir: Path) -> io.File {
       and named.is_same_file(locked)
   }
 
+  path = manifest_path(dir)
   loop {
-    file = io.open_to_write(
-      manifest_path(dir),
-      create: false,
-    ) catch io.Error { reason: :missing, .. } {
+    // An exclusive lock needs a file that's open for writing, though nothing is written through it.
+    file = io.open_to_write(path, create: false) catch io.Error { reason: :missing, .. } {
       fail FolderError.no_store
     }
 
     file.lock()
-    if io.stat(manifest_path(dir)) is some(named) and named.is_same_file(file.stat()) {
-      return file
-    }
+    if io.stat(path) is some(named) and named.is_same_file(file.stat()) { return file }
   }
 }
 
