@@ -220,6 +220,48 @@ test "two exports of a spreadsheet load when they're joined" {
   })
 }
 
+test "a spreadsheet's export is loaded up to its cut line, withdrawn from, compacted and read" {
+  export = [
+    "\u{feff}reel,time,moisture,thickness\r\n",
+    "7,2027-01-06T09:00:00+01:00,6.40,104.2\r\n",
+    `"7","2027-01-06T08:00:30.25Z","41.9","104.5"` + "\r\n",
+    "\r\n",
+    "\u{feff}reel,time,moisture,thickness\n",
+    "8,2027-01-06T08:50:00Z,42.2,\n",
+    "8,2027-01-06T08:50:30Z,6.6,103.9\n",
+    "9,2027-01-06T09:40:00Z,-0.5,100\n",
+    "9,2027-01-06T09:40:30Z,6.7,10",
+  ].join("")
+  scenarios.run(main, autostart: false, files: [("export.csv", export)], () => {
+    expect output_of("create mill --run-size 4") == ""
+    load = run_command("load mill export.csv")
+    expect load.exit_code == 1 and load.stdout == "stored 5 scans, through line 8\n"
+    expect load.stderr.contains("line 9")
+
+    again = run_command("create mill")
+    expect again.exit_code == 3 and again.stdout == "" and again.stderr.contains("already")
+    expect output_of("load mill", heading + "\n") == "the input has no scans\n"
+
+    hours = "--since 2027-01-06T08:00:30.25Z --until 2027-01-06T08:50:00Z"
+    expect output_of("withdraw mill 7 8 {hours} --only moisture --only thickness --count")
+      == "withdrawn\ntook 2 moisture readings and 1 thickness reading\n"
+    expect output_of("compact mill --level 0") == ""
+    expect output_of("status mill") == """
+      log: 0 entries
+      level 1: 1 run, 5 scans, 0 withdrawals, 130 bytes
+      pending: 1 withdrawal
+
+      """
+    expect output_of("read mill 7@2027-01-06T08:00:00Z 9@2027-01-06T09:40:00Z") == """
+      reel,time,moisture,thickness
+      7,2027-01-06T08:00:00.000Z,6.4,104.2
+      8,2027-01-06T08:50:30.000Z,6.6,103.9
+      9,2027-01-06T09:40:00.000Z,-0.5,100
+
+      """
+  })
+}
+
 test "a line of spaces is blank" {
   with_store(() => {
     _ = output_of("load db", row(7, 0, 5) + "  \n" + row(8, 0, 6))
