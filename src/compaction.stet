@@ -1,82 +1,14 @@
 // Carries out a compaction's plan: merges its runs, and writes the result as new ones.
 import ./contents { Contents, only_rearranges }
 import ./folder { is_durable, is_free, is_numbered_between }
-import ./keys { Range }
 import ./layer { Entry, Layer }
 import ./manifest { Manifest, Run }
 import ./merging { Merge }
+import ./new_runs { NewRuns }
 import ./pending { discard_spent_pending }
 import ./planning { Plan }
 import ./range_set { covers }
 import ./scans { Cell }
-
-// Cuts the merged data into runs. `pending` is what doesn't fill one yet.
-type Output { level: Size, pending: Layer = Layer.empty(), runs: List<Run> = [] }
-  claim every run in @runs { run.level == @level }
-
-// What all that was added says of a cell.
-spec fn Output.entry(self, contents: Contents, cell: Cell) -> Entry {
-  @pending.entry(cell).over(contents.of_runs(@runs, cell))
-}
-
-fn Output.write(edit self, dir: Path, edit manifest: Manifest, layer: Layer) {
-  proved require manifest.is_well_numbered()
-  claim every run in @runs { is_durable(run, old @runs) }
-  claim every run in @runs {
-    (old @runs).has(run) or run.file.number < manifest.next_number
-  }
-
-  claim is_numbered_between(old manifest, manifest)
-  claim every contents: Contents {
-    if succeeds and contents.matches_files() and contents.pending == old manifest.pending {
-      every cell: Cell {
-        contents.of_runs(@runs, cell) == layer.entry(cell).over(contents.of_runs(old @runs, cell))
-      }
-    }
-  }
-
-  if layer.entry_count() == 0 { return }
-  @runs.push(folder.write_run(dir, manifest.take_number(), @level, layer))
-}
-
-// The layer's keys have to come after all that were added before.
-fn Output.add(edit self, dir: Path, edit manifest: Manifest, layer: Layer) {
-  proved require manifest.is_well_numbered()
-  claim every run in @runs { is_durable(run, old @runs) }
-  claim every run in @runs {
-    (old @runs).has(run) or run.file.number < manifest.next_number
-  }
-
-  claim is_numbered_between(old manifest, manifest)
-  claim every contents: Contents {
-    if succeeds and contents.matches_files() and contents.pending == old manifest.pending {
-      every cell: Cell {
-        @entry(contents, cell) == layer.entry(cell).over((old self).entry(contents, cell))
-      }
-    }
-  }
-
-  joined = layer.over(@pending)
-  span = joined.span() else return
-  var start = span.start
-  for end in joined.cut_points(manifest.sizes.run_size) {
-    invariant span.start <= start and is_numbered_between(old manifest, manifest)
-    invariant every contents: Contents {
-      if contents.matches_files() and contents.pending == old manifest.pending {
-        every cell: Cell {
-          earlier = contents.of_runs(old @runs, cell)
-          contents.of_runs(@runs, cell)
-            == if cell.key < start { joined.entry(cell).over(earlier) } else { earlier }
-        }
-      }
-    }
-
-    @write(dir, edit manifest, joined.within(Range { start, end }))
-    start = end
-  }
-
-  @pending = joined.within(Range { start, end: span.end })
-}
 
 // Writes the runs that replace the plan's inputs, and returns them.
 fn write_outputs(dir: Path, edit manifest: Manifest, plan: Plan) -> List<Run> {
@@ -127,7 +59,8 @@ fn write_outputs(dir: Path, edit manifest: Manifest, plan: Plan) -> List<Run> {
 
   below = plan.ranges_below(manifest.runs)
   pending = copy manifest.pending
-  var output = Output { level: plan.target }, merge = Merge.new(inputs, pending, span)
+  var merge = Merge.new(inputs, pending, span), output = NewRuns.new(plan.target)
+  var unwritten = Layer.empty()  // What has been merged, but doesn't fill a run yet.
   while not merge.is_done() {
     // The merge goes through all the inputs' keys, and those before its start are done.
     invariant merge.runs == inputs and merge.end == span.end and span.start <= merge.start
@@ -138,16 +71,18 @@ fn write_outputs(dir: Path, edit manifest: Manifest, plan: Plan) -> List<Run> {
       if contents.matches_files() and contents.pending == old manifest.pending {
         merge.is_from(contents) and every cell: Cell {
           done = if cell.key < merge.start { contents.of_runs(inputs, cell) } else { Entry.nothing }
-          output.entry(contents, cell).may_replace(done, covers(below, cell.key))
+          made = unwritten.entry(cell).over(contents.of_runs(output.runs, cell))
+          made.may_replace(done, covers(below, cell.key))
         }
       }
     }
 
     (_, merged) = merge.next(dir)
-    output.add(dir, edit manifest, merged.without_spent_withdrawals(below))
+    joined = merged.without_spent_withdrawals(below).over(unwritten)
+    unwritten = output.write_full_pieces(dir, edit manifest, joined)
   }
 
-  output.write(dir, edit manifest, output.pending)
+  output.write_whole(dir, edit manifest, unwritten)
   output.runs
 }
 

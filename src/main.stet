@@ -66,7 +66,7 @@ type Command =
 Command is cli.Cli
 
 data Load {
-  batch: BatchSize = store.default_batch_size,  // acknowledge every N scans. Use 1 for a live feed
+  batch: BatchSize = 10_000,  // acknowledge every N scans. Use 1 for a live feed
 }
 
 Load is cli.Cli

@@ -30,6 +30,14 @@ test "a correction in the same file wins, whichever batch it's in" {
   })
 }
 
+// store.tests shows that a log which these batches fill becomes one run.
+test "a batch is 10,000 scans by default" {
+  with_store(() => {
+    expect output_of("load db", List.filled_by(10_001, reel => row(reel, 0, 5)).join(""))
+      == "stored 10,000 scans, through line 10000\nstored 10,001 scans, through line 10001\n"
+  })
+}
+
 test "the first and last possible scans are read, compacted and withdrawn" {
   first = "0,0000-01-01T00:00:00.000Z,1,1\n"
   last = "9223372036854775807,9999-12-31T23:59:59.999999Z,2,2\n"

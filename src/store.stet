@@ -7,13 +7,12 @@ import ./keys { Hours, Key, Range }
 import ./layer { Layer }
 import ./manifest { Extent, Manifest, Sizes }
 import ./merging { Merge }
+import ./new_runs { NewRuns }
 import ./pending { add_pending, discard_spent_pending }
 import ./planning
 import ./scans { Cell, Scan, in_order, reading_in }
 import ./tally { Cells, Tally, cells_in }
 import ./withdrawals { Withdrawal }
-
-pub const default_batch_size = 10_000
 
 pub fn create(dir: Path, sizes: Sizes = Sizes {}) { folder.create(dir, Manifest { sizes }) }
 
@@ -216,8 +215,13 @@ pub fn withdraw_and_count<E>(
   taken
 }
 
-// Writes a layer as the newest run, unless it's empty. No withdrawal that's pending applies to it.
-fn add_top_run(dir: Path, edit manifest: Manifest, layer: Layer) {
+// A read holds whole runs in memory, so a log that has this many scans over the run size is cut.
+// One with fewer stays whole, since more runs would be merged more often. This mustn't be less than
+// a load's usual batch, which overfills the log nearly every time.
+const excess_to_cut = 10_000
+
+// Writes a layer as the newest runs. No withdrawal that's pending applies to them.
+fn add_to_level_0(dir: Path, edit manifest: Manifest, layer: Layer) {
   proved require manifest.is_well_numbered()
   claim manifest.is_well_numbered()
   claim is_numbered_between(old manifest, manifest)
@@ -230,51 +234,26 @@ fn add_top_run(dir: Path, edit manifest: Manifest, layer: Layer) {
     }
   }
 
-  if layer.entry_count() == 0 { return }
-  run = folder.write_run(dir, manifest.take_number(), 0, layer)
+  var output = NewRuns.new(0)
+  if layer.scans.size - excess_to_cut >= manifest.sizes.run_size {
+    last_piece = output.write_full_pieces(dir, edit manifest, layer)
+    output.write_whole(dir, edit manifest, last_piece)
+  } else {
+    output.write_whole(dir, edit manifest, layer)
+  }
+
+  prove every contents: Contents {
+    every cell: Cell {
+      seen = contents.seen_by(manifest)
+      seen.of_runs(manifest.runs + output.runs, cell)
+        == seen.of_runs(output.runs, cell).over(seen.of_runs(manifest.runs, cell))
+    }
+  } by {
+    contents.seen_by(manifest).joins(manifest.runs, output.runs, cell)
+  }
 
   // allow(slow-guard): one pass over the list costs far less than saving it.
-  manifest.runs = manifest.runs + [run]
-}
-
-// Writes a layer as the newest runs. A read holds whole runs in memory, so a large batch is cut to
-// the store's size. What the default batch leaves in the log stays whole, though it's a little
-// over, since more runs would be merged more often.
-fn add_top_runs(dir: Path, edit manifest: Manifest, layer: Layer) {
-  proved require manifest.is_well_numbered()
-  claim manifest.is_well_numbered()
-  claim every contents: Contents {
-    if succeeds and contents.matches_files() {
-      every cell: Cell {
-        older = contents.seen_by(old manifest).of_runs(old manifest.runs, cell)
-        contents.seen_by(manifest).of_runs(manifest.runs, cell) == layer.entry(cell).over(older)
-      }
-    }
-  }
-
-  span = layer.span() else return
-  run_size = manifest.sizes.run_size
-  is_large = layer.scans.size - default_batch_size >= run_size
-  cuts = if is_large { layer.cut_points(run_size) } else { [] }
-  var start = span.start
-  for end in cuts {
-    invariant span.start <= start and manifest.is_well_numbered()
-    invariant is_numbered_between(old manifest, manifest)
-    invariant every contents: Contents {
-      if contents.matches_files() {
-        every cell: Cell {
-          older = contents.seen_by(old manifest).of_runs(old manifest.runs, cell)
-          contents.seen_by(manifest).of_runs(manifest.runs, cell)
-            == if cell.key < start { layer.entry(cell).over(older) } else { older }
-        }
-      }
-    }
-
-    add_top_run(dir, edit manifest, layer.within(Range { start, end }))
-    start = end
-  }
-
-  add_top_run(dir, edit manifest, layer.within(Range { start, end: span.end }))
+  manifest.runs = manifest.runs + output.runs
 }
 
 // Writes the log out to level 0, and starts an empty log. Its selective withdrawals go to the
@@ -290,7 +269,7 @@ fn flush(dir: Path, edit manifest: Manifest) {
   if manifest.logged_entries == 0 { return }
   logged = folder.read_log(dir, manifest.log)
   add_pending(edit manifest, logged.selective)
-  add_top_runs(dir, edit manifest, logged.without_selective())
+  add_to_level_0(dir, edit manifest, logged.without_selective())
   manifest.log = Extent { number: manifest.take_number() }
   manifest.logged_entries = 0
   prove only_rearranges(manifest, old manifest)
