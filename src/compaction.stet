@@ -10,12 +10,25 @@ import ./planning { Plan }
 import ./range_set { covers }
 import ./scans { Cell }
 
-// Writes the runs that replace the plan's inputs, and returns them.
+// Returns the plan's input if it has just one, and that can go down a level without being
+// rewritten. Its file keeps its number, so the pending withdrawals still apply to it.
+fn run_to_move(manifest: Manifest, plan: Plan) -> Run? {
+  claim if result is some(only) { manifest.runs.filter(run => plan.takes(run)) == [only] }
+
+  [only] = manifest.runs.filter(run => plan.takes(run)) else return none
+  if only.withdrawal_count > 0 { return none }  // A merge may be able to discard them.
+
+  // A full compaction only spares a run that a merge would leave as it is.
+  is_finished = manifest.pending.is_empty() and only.scan_count <= manifest.sizes.run_size
+  if plan.is_full and not is_finished { none } else { only }
+}
+
+// Merges the plan's inputs into new runs, and returns those.
 fn write_outputs(dir: Path, edit manifest: Manifest, plan: Plan) -> List<Run> {
   proved require manifest.is_well_numbered()
   claim before folder.write_run(_, number, _, _) { is_free(number, old manifest) }
   claim before folder.use_run(file, _) { plan.takes_any(old manifest.runs, [file]) }
-  claim if succeeds and plan.is_full {
+  claim if succeeds {
     every run in old manifest.runs { not plan.takes(run) or folder.check_run(dir, run) returned _ }
   }
 
@@ -40,26 +53,13 @@ fn write_outputs(dir: Path, edit manifest: Manifest, plan: Plan) -> List<Run> {
   inputs = manifest.runs.filter(run => plan.takes(run))
   span = planning.span_of(inputs) else panic("a plan takes at least one run")
 
-  // A lone run goes down a level without being rewritten, unless it has withdrawals to discard.
-  // It keeps its number, so the pending ones still apply to it.
-  if inputs is [only] and only.withdrawal_count == 0 {
-    moved = Run { ..only, level: plan.target }
-    if not plan.is_full { return [moved] }
-
-    // A full compaction only spares one that's sound, and that a rewrite would leave as it is.
-    if manifest.pending.is_empty() and only.scan_count <= manifest.sizes.run_size {
-      folder.check_run(dir, only)
-      return [moved]
-    }
-  }
-
   // Every load tries a merge that was put off, and it mustn't spend much time, memory or disk on
   // one that's bound to fail.
   for run in inputs { folder.check_run(dir, run) }
 
   below = plan.ranges_below(manifest.runs)
-  pending = copy manifest.pending
-  var merge = Merge.new(inputs, pending, span), output = NewRuns.new(plan.target)
+  withdrawals = copy manifest.pending
+  var merge = Merge.new(inputs, withdrawals, span), output = NewRuns.new(plan.target)
   var unwritten = Layer.empty()  // What has been merged, but doesn't fill a run yet.
   while not merge.is_done() {
     // The merge goes through all the inputs' keys, and those before its start are done.
@@ -94,7 +94,7 @@ fn with_outputs(take manifest: Manifest, plan: Plan, outputs: [Run]) -> Manifest
   Manifest { ..manifest, runs: plan.apply(manifest.runs, outputs) }
 }
 
-// The store changes only at the end, when the manifest is saved.
+// Moves or merges the plan's inputs. The store changes only at the end, when the manifest is saved.
 pub fn carry_out(dir: Path, edit manifest: Manifest, plan: Plan) {
   proved require plan.keeps_order(manifest.runs) and manifest.is_well_numbered()
   claim if succeeds {
@@ -103,8 +103,25 @@ pub fn carry_out(dir: Path, edit manifest: Manifest, plan: Plan) {
 
   claim before folder.save_manifest(_, saved) { only_rearranges(saved, old manifest) }
   claim before folder.use_run(file, _) { plan.takes_any(old manifest.runs, [file]) }
+  claim if succeeds and plan.is_full {
+    every run in old manifest.runs { not plan.takes(run) or folder.check_run(dir, run) returned _ }
+  }
 
-  outputs = write_outputs(dir, edit manifest, plan)
+  outputs: List<Run> = if run_to_move(manifest, plan) is some(only) {
+    if plan.is_full { folder.check_run(dir, only) }
+    [Run { ..only, level: plan.target }]
+  } else {
+    write_outputs(dir, edit manifest, plan)
+  }
+
+  prove every contents: Contents {
+    if contents.matches_files() {
+      every cell: Cell {
+        plan.is_met_by(outputs, manifest.runs, contents.seen_by(manifest), cell)
+      }
+    }
+  }
+
   manifest = with_outputs(manifest, plan, outputs)
   discard_spent_pending(edit manifest)
   folder.save_manifest(dir, manifest)
