@@ -9,6 +9,7 @@ import ./keys { Hours, Range, everything }
 import ./layer { Layer }
 import ./manifest { Extent, Manifest, Sizes }
 import ./notation { Mistake, ScanParser }
+import ./reading
 import ./scans { Scan, Sensor }
 import ./store
 import ./tally { Tally }
@@ -222,7 +223,7 @@ fn print_scans(dir: Path, range: Range, hours: Hours) {
   folder.check_has_store(dir)
   io.with_stdout(add => {
     add("{notation.header}\n")
-    store.read(dir, range, hours, scans => {
+    reading.read(dir, range, hours, scans => {
       var rows = ""
       for scan in scans { notation.add_row(edit rows, scan) }
       add(rows)

@@ -6,10 +6,10 @@ import ./folder { is_free, is_numbered_between }
 import ./keys { Hours, Key, Range }
 import ./layer { Layer }
 import ./manifest { Extent, Manifest, Sizes }
-import ./merging { Merge }
 import ./new_runs { NewRuns }
 import ./pending { add_pending, discard_spent_pending }
 import ./planning
+import ./reading { Walk }
 import ./scans { Cell, Scan, in_order, reading_in }
 import ./tally { Cells, Tally, cells_in }
 import ./withdrawals { Withdrawal }
@@ -62,52 +62,6 @@ pub fn write(dir: Path, change: Layer) {
   _ = commit(dir, change)
 }
 
-// A claim can't name a callback's calls, so they all go through here.
-fn deliver<E>(_window: Range, scans: [Scan], receive: fn([Scan]) fails E) { receive(scans) }
-
-// True if the windows that were delivered so far end at this key.
-spec fn is_delivered_up_to(key: Key, range: Range) -> Bool {
-  (deliver never called and key == range.start)
-    or (last deliver(window, _, _) returned _ and key == window.end)
-}
-
-// Passes the scans that are in both the range and the hours to `receive`, in order, some at a time.
-// They're as the store had them at one moment, whatever is written meanwhile.
-pub fn read<E>(dir: Path, range: Range, hours: Hours, receive: fn([Scan]) fails E) {
-  claim never uses files except [files.read, folder.lock_for_reading, receive]
-
-  // The windows follow each other, from one end of the range to the other.
-  claim before deliver(window, _, _) {
-    is_delivered_up_to(window.start, range) and window.end <= range.end
-  }
-
-  claim if succeeds { is_delivered_up_to(range.end, range) }
-
-  // Each comes with all the scans that one manifest has there, and no others, once and in order.
-  claim folder.read_manifest.calls.size <= 1
-  claim before folder.read_manifest(_) { folder.lock_for_reading(dir) returned _ }
-  claim before deliver(_, scans, _) { in_order(scans) }
-  claim before deliver(window, scans, _) {
-    last folder.read_manifest returned manifest and every contents: Contents {
-      if contents.matches_files() { contents.shows(manifest, window, hours, scans) }
-    }
-  }
-
-  _lock = folder.lock_for_reading(dir)
-  manifest = folder.read_manifest(dir)
-  logged = folder.read_log(dir, manifest.log)
-  var merge = Merge.new(manifest.runs, manifest.pending, range)
-  while not merge.is_done() {
-    invariant is_delivered_up_to(merge.start, range)  // So no key is skipped or repeated.
-    invariant every contents: Contents {
-      if contents.matches_files() { merge.is_from(contents.seen_by(manifest)) }
-    }
-
-    (window, merged) = merge.next(dir)
-    deliver(window, logged.within(window).over(merged).into_scans(hours), receive)
-  }
-}
-
 // Counts the readings that this manifest has, and that the withdrawal names. The caller has to keep
 // the manifest's files, by a reader's lock.
 fn count_readings(dir: Path, manifest: Manifest, withdrawal: Withdrawal) -> Tally {
@@ -122,26 +76,22 @@ fn count_readings(dir: Path, manifest: Manifest, withdrawal: Withdrawal) -> Tall
     }
   }
 
-  logged = folder.read_log(dir, manifest.log)
-  var merge = Merge.new(manifest.runs, manifest.pending, withdrawal.range), tally = Tally {}
+  var walk = Walk.new(dir, manifest, withdrawal.range, withdrawal.hours), tally = Tally {}
   spec var counted = Cells { all: [] }
-  while not merge.is_done() {
-    invariant merge.runs == manifest.runs
-      and merge.end == withdrawal.range.end
-      and withdrawal.range.start <= merge.start
+  while not walk.is_done() {
+    invariant walk.is_of(manifest, withdrawal.range, withdrawal.hours)
     invariant every contents: Contents {
       if contents.matches_files() {
-        merge.is_from(contents.seen_by(manifest)) and tally.counts(counted) and every cell: Cell {
+        tally.counts(counted) and every cell: Cell {
           counted.all.has(cell)
-            == (cell.key < merge.start
+            == (cell.key < walk.merge.start
               and withdrawal.takes(cell)
               and contents.reading_at(manifest, cell) is not none)
         }
       }
     }
 
-    (window, merged) = merge.next(dir)
-    scans = logged.within(window).over(merged).into_scans(withdrawal.hours)
+    (window, scans) = walk.next(dir)
     prove every contents: Contents {
       if contents.matches_files() { contents.shows(manifest, window, withdrawal.hours, scans) }
     }

@@ -4,6 +4,7 @@ import random
 import system { FakeDisk }
 import ./keys { all_hours, everything }
 import ./manifest { Extent, Pending, Run }
+import ./reading { read }
 import ./samples { Model, Row, Stretch, Times, Write }
 import ./scans { Measurement, Sensor }
 import ./withdrawals { Withdrawal }
