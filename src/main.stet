@@ -4,6 +4,8 @@ import io
 import streams
 import system
 import ./compaction
+import ./counting
+import ./flushing
 import ./folder
 import ./keys { Hours, Range, everything }
 import ./layer { Layer }
@@ -13,19 +15,20 @@ import ./reading
 import ./scans { Scan, Sensor }
 import ./store
 import ./tally { Tally }
+import ./upkeep
 import ./withdrawals { Withdrawal }
 
 // The claims on these four cover every manifest that replaces another.
 claim never uses folder.save_manifest except [
   store.write,
-  store.withdraw_and_count,
-  store.maintain,
-  store.compact,
+  counting.withdraw_and_count,
+  upkeep.maintain,
+  upkeep.compact,
 ]
 
 // The claims on these cover every run that's written, and every record.
-claim never uses folder.write_run except [store.flush, compaction.write_outputs]
-claim never uses folder.append_to_log except [store.write, store.withdraw_and_count]
+claim never uses folder.write_run except [flushing.flush, compaction.write_outputs]
+claim never uses folder.append_to_log except [store.write, counting.withdraw_and_count]
 
 // The claims on these cover every change to a file.
 claim never uses files except [
@@ -131,15 +134,17 @@ fn withdraw_and_count(dir: Path, withdrawal: Withdrawal) {
   claim before print_withdrawn() { folder.save_manifest returned _ }
   claim before print_taken(printed) {
     print_withdrawn returned _
-      and last store.withdraw_and_count(dir, withdrawal, _) returned counted
+      and last counting.withdraw_and_count(dir, withdrawal, _) returned counted
       and printed == counted
   }
 
   claim if succeeds { print_taken returned _ }
 
-  taken = store.withdraw_and_count(dir, withdrawal, print_withdrawn) catch folder.DamagedRun(run) {
+  taken = counting.withdraw_and_count(
+    dir, withdrawal, print_withdrawn,
+  ) catch folder.DamagedRun(run) {
     Log.line("historian: the readings were withdrawn, but can't be counted: {run}")
-    store.maintain(dir, [run.file])
+    upkeep.maintain(dir, [run.file])
     fail ReportedDamage {}
   }
 
@@ -157,10 +162,10 @@ type Loader {
 // Does all the upkeep that's due and doesn't need a damaged run.
 fn Loader.maintain(edit self, dir: Path) {
   // A damaged run is never passed over in silence.
-  claim after store.maintain(_, _) failed folder.DamagedRun(_) { Log.line called }
+  claim after upkeep.maintain(_, _) failed folder.DamagedRun(_) { Log.line called }
 
   loop {
-    store.maintain(dir, @damaged) catch folder.DamagedRun(run) {
+    upkeep.maintain(dir, @damaged) catch folder.DamagedRun(run) {
       Log.line("historian: {run}")
       @damaged.push(run.file)
       continue
@@ -195,7 +200,7 @@ fn each_line_with_ending<E>(file: cli.File?, handle: fn([u8]) fails E) {
 // The sheet can't be scanned twice, so `folder.DamagedRun` must never be among these failures.
 fn load(dir: Path, file: cli.File?, batch_size: BatchSize)
     fails BadLine | ReportedDamage | folder.FolderError | io.Error {
-  claim never uses store.maintain except [Loader.maintain]
+  claim never uses upkeep.maintain except [Loader.maintain]
 
   folder.check_has_store(dir)
   var parser = ScanParser.new(), loader = Loader {}, number = 0
@@ -308,9 +313,9 @@ fn execute(command: Command) {
         write_and_acknowledge(dir.path(), Layer.of_withdrawal(withdrawal), "withdrawn")
       }
 
-      store.maintain(dir.path())
+      upkeep.maintain(dir.path())
     }
-    :compact(dir, options) => store.compact(dir.path(), options.level)
+    :compact(dir, options) => upkeep.compact(dir.path(), options.level)
     :status(dir) => show_and_check(dir.path())
   }
 }

@@ -3,6 +3,7 @@ import ./keys { everything }
 import ./manifest { Sizes }
 import ./samples { Model }
 import ./store
+import ./upkeep
 
 with Fs, Disk, FileInfo, FileControl = FakeDisk.new()
 
@@ -11,7 +12,7 @@ test "a merge keeps only one run of a level in memory" {
   var model = Model.new()
   for _ in 0..2 {
     store.write("db", model.write(:load([0, 1, 2, 3, 4, 5, 6, 7])))
-    store.compact("db")
+    upkeep.compact("db")
   }
 
   runs = folder.read_manifest("db").runs

@@ -1,12 +1,16 @@
+// These tests use the store without the command: its writes, reads, counts and upkeep together.
 import file_trees
 import io
 import random
 import system { FakeDisk }
-import ./keys { all_hours, everything }
+import ./counting { withdraw_and_count }
+import ./keys { Key, Range, all_hours, everything }
 import ./manifest { Extent, Pending, Run }
 import ./reading { read }
 import ./samples { Model, Row, Stretch, Times, Write }
-import ./scans { Measurement, Sensor }
+import ./scans { Measurement, Scan, Sensor }
+import ./tally { Tally }
+import ./upkeep { compact, maintain }
 import ./withdrawals { Withdrawal }
 
 with Fs, Disk, FileInfo, FileControl = FakeDisk.new()
