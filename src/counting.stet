@@ -70,7 +70,7 @@ pub fn withdraw_and_count<E>(
   }
 
   claim if succeeds { folder.save_manifest returned _ }
-  claim before folder.read_manifest(_) { folder.lock_for_writing(dir) returned _ }
+  claim before folder.read_manifest(_) { folder.wait_for_turn(dir) returned _ }
   claim before folder.save_manifest(_, saved) {
     last folder.read_manifest returned was and saved.runs == was.runs and every contents: Contents {
       if contents.matches_files() {
@@ -93,8 +93,8 @@ pub fn withdraw_and_count<E>(
       }
   }
 
-  turn = folder.lock_for_writing(dir)
-  store.tidy(dir)  // The commit will remove nothing, since by then we're a reader.
+  turn = folder.wait_for_turn(dir)
+  store.free_disk_space(dir)  // The commit will remove nothing, since by then we're a reader.
   _lock = folder.lock_for_reading(dir)
   was = store.commit(dir, Layer.of_withdrawal(withdrawal))
   _ = take turn

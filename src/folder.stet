@@ -1,6 +1,5 @@
 // The files in a store's folder: `manifest`, the log NUMBER.wal, the runs NUMBER.run, and `lock`.
-// Writers queue by locking `lock`. Anyone may delete that file, so they also lock the manifest for
-// each change. Readers share a lock on the folder, which only puts off the removal of old files.
+// store.stet says what each of the three locks is for.
 import bytes
 import crc
 import file_changes
@@ -34,7 +33,7 @@ pub DamagedRun is Shown {
 
 fn manifest_path(dir: Path) -> Path { "{dir}/manifest" }
 
-fn writers_lock(dir: Path) -> Path { "{dir}/lock" }
+fn turn_lock(dir: Path) -> Path { "{dir}/lock" }
 
 // The slash keeps `io.lock` from making a file if the folder is gone. A path that ends in /. does
 // that already, and can't take a slash.
@@ -64,14 +63,14 @@ pub fn create(dir: Path, manifest: Manifest) {
   claim never uses files except [files.read, io.make_folders, io.lock, io.sync, io.save_new]
 
   // A store is never made over another.
-  claim before io.list_names(_) { io.lock(writers_lock(dir), shared: false) returned _ }
+  claim before io.list_names(_) { io.lock(turn_lock(dir), shared: false) returned _ }
   claim before io.save_new(_, _, _) {
     last io.list_names(dir) returned names
       and every name in names { name != "manifest" and not is_numbered_file(name) }
   }
 
   io.make_folders(dir)
-  _lock = io.lock(writers_lock(dir))
+  _turn = io.lock(turn_lock(dir))
   if io.list_names(dir).any(name => name == "manifest" or is_numbered_file(name)) {
     refuse_to_create(dir)
   }
@@ -91,13 +90,13 @@ pub fn check_has_store(dir: Path) {
   if not io.exists(manifest_path(dir)) { fail FolderError.no_store }
 }
 
-// Waits until no other writer is at work, and keeps them out until the result is dropped, or
-// someone deletes `lock`. So no change may rely on this alone.
-pub fn lock_for_writing(dir: Path) -> io.Lock {
-  claim if succeeds { io.lock(writers_lock(dir), shared: false) returned _ }
+// Queues behind the other writers. The turn lasts until the result is dropped, or someone deletes
+// `lock`, so it isn't what makes a change safe. That's `lock_manifest`.
+pub fn wait_for_turn(dir: Path) -> io.Lock {
+  claim if succeeds { io.lock(turn_lock(dir), shared: false) returned _ }
 
   check_has_store(dir)
-  io.lock(writers_lock(dir))
+  io.lock(turn_lock(dir))
 }
 
 // Waits until no other writer is changing the store, and keeps them out until the result is dropped

@@ -22,7 +22,7 @@ import ./withdrawals { Withdrawal }
 claim never uses folder.save_manifest except [
   store.write,
   counting.withdraw_and_count,
-  upkeep.maintain,
+  upkeep.catch_up,
   upkeep.compact,
 ]
 
@@ -47,12 +47,12 @@ spec fn is_alone() -> Bool {
   folder.lock_manifest returned _ and folder.save_manifest never called
 }
 
-claim before folder.append_to_log(_, _, _) inside store.change_alone { is_alone() }
-claim before folder.write_run(_, _, _, _) inside store.change_alone { is_alone() }
-claim before folder.save_manifest(_, _) inside store.change_alone { is_alone() }
+claim before folder.append_to_log(_, _, _) inside store.change_under_lock { is_alone() }
+claim before folder.write_run(_, _, _, _) inside store.change_under_lock { is_alone() }
+claim before folder.save_manifest(_, _) inside store.change_under_lock { is_alone() }
 
 // Files are removed by the current manifest, which is also what a reader gets after the check.
-claim before folder.remove_unused_files(_, manifest) inside store.change_alone {
+claim before folder.remove_unused_files(_, manifest) inside store.change_under_lock {
   is_alone() and last folder.read_manifest returned current and manifest == current
 }
 
@@ -144,7 +144,7 @@ fn withdraw_and_count(dir: Path, withdrawal: Withdrawal) {
     dir, withdrawal, print_withdrawn,
   ) catch folder.DamagedRun(run) {
     Log.line("historian: the readings were withdrawn, but can't be counted: {run}")
-    upkeep.maintain(dir, [run.file])
+    upkeep.catch_up(dir, [run.file])
     fail ReportedDamage {}
   }
 
@@ -160,12 +160,12 @@ type Loader {
 }
 
 // Does all the upkeep that's due and doesn't need a damaged run.
-fn Loader.maintain(edit self, dir: Path) {
+fn Loader.catch_up(edit self, dir: Path) {
   // A damaged run is never passed over in silence.
-  claim after upkeep.maintain(_, _) failed folder.DamagedRun(_) { Log.line called }
+  claim after upkeep.catch_up(_, _) failed folder.DamagedRun(_) { Log.line called }
 
   loop {
-    upkeep.maintain(dir, @damaged) catch folder.DamagedRun(run) {
+    upkeep.catch_up(dir, @damaged) catch folder.DamagedRun(run) {
       Log.line("historian: {run}")
       @damaged.push(run.file)
       continue
@@ -179,7 +179,7 @@ fn Loader.store_batch(edit self, dir: Path) {
   if @batch.is_empty() { return }
   acknowledgment = "stored {@count.with_noun("scan", "scans")}, through line {@last_line}"
   write_and_acknowledge(dir, Layer.of_scans(@batch), acknowledgment)
-  @maintain(dir)
+  @catch_up(dir)
   @batch.clear()
 }
 
@@ -200,7 +200,7 @@ fn each_line_with_ending<E>(file: cli.File?, handle: fn([u8]) fails E) {
 // The sheet can't be scanned twice, so `folder.DamagedRun` must never be among these failures.
 fn load(dir: Path, file: cli.File?, batch_size: BatchSize)
     fails BadLine | ReportedDamage | folder.FolderError | io.Error {
-  claim never uses upkeep.maintain except [Loader.maintain]
+  claim never uses upkeep.catch_up except [Loader.catch_up]
 
   folder.check_has_store(dir)
   var parser = ScanParser.new(), loader = Loader {}, number = 0
@@ -313,7 +313,7 @@ fn execute(command: Command) {
         write_and_acknowledge(dir.path(), Layer.of_withdrawal(withdrawal), "withdrawn")
       }
 
-      upkeep.maintain(dir.path())
+      upkeep.catch_up(dir.path())
     }
     :compact(dir, options) => upkeep.compact(dir.path(), options.level)
     :status(dir) => show_and_check(dir.path())

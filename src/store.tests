@@ -10,7 +10,7 @@ import ./reading { read }
 import ./samples { Model, Row, Stretch, Times, Write }
 import ./scans { Measurement, Scan, Sensor }
 import ./tally { Tally }
-import ./upkeep { compact, maintain }
+import ./upkeep { compact, catch_up }
 import ./withdrawals { Withdrawal }
 
 with Fs, Disk, FileInfo, FileControl = FakeDisk.new()
@@ -40,14 +40,14 @@ fn take_step(edit model: Model, step: Step) {
   match step {
     :change(change) => {
       write("db", model.write(change))
-      maintain("db")
+      catch_up("db")
     }
     :withdraw_counted(stretch, times, only) => {
       earlier = copy model
       _ = model.write(:withdraw_some(stretch, times, only))
       withdrawal = Withdrawal { range: stretch.range(), hours: times.hours(), only }
       expect withdraw_and_count("db", withdrawal, () => {}) == model.lost_since(earlier)
-      maintain("db")
+      catch_up("db")
     }
     :compact_level(level) => compact("db", level)
     :compact_all => {
@@ -292,7 +292,7 @@ test "a full log becomes a run, and only the store's own old files are removed" 
   io.save("db/000009.run", "half of a run")
   var model = Model.new()
   write("db", model.write(:load([1, 2])))
-  maintain("db")
+  catch_up("db")
   expect io.list_names("db") == ["000002.run", "20270106.log", "7.run", "lock", "manifest"]
 }
 
@@ -317,7 +317,7 @@ test "a slow reader keeps its runs, and a later writer removes them" {
   })
 
   expect found == model.read()
-  maintain("db")
+  catch_up("db")
   expect io.list_names("db") == ["lock", "manifest"]
 }
 
@@ -385,7 +385,7 @@ test "no batch leaves a larger run than the default one can, or loses a withdraw
   write("db", Layer.of_scans(many_scans(count, 2)))
   expected = scans_in(everything)
 
-  maintain("db")
+  catch_up("db")
   expect runs().all(run => run.scan_count <= run_size - 1 + 10_000)
   expect scans_in(everything) == expected
   compact("db")
@@ -400,7 +400,7 @@ test "a log that the default batch filled becomes one run, whatever the run size
   scans = many_scans(run_size - 1 + 10_000, 1)
   for batch in [scans[..run_size - 1], scans[run_size - 1..]] {
     write("db", Layer.of_scans(batch))
-    maintain("db")
+    catch_up("db")
   }
 
   expect runs().map(run => (run.level, run.scan_count)) == [(0, scans.size)]

@@ -7,39 +7,51 @@ import ./manifest { Extent, Manifest }
 import ./planning
 import ./store
 
-// Makes one flush or merge. The files that it replaces are removed by the next change.
-fn rearrange<T: Owned, E>(dir: Path, work: fn(edit Manifest) -> T fails E) -> T {
-  store.change_alone(dir, work) catch e {
-    // What it wrote may have filled the disk. The first failure is the one to report.
-    store.tidy(dir) catch _ {}
-    fail e
+// Makes the one flush or merge that's due next. Returns false if there's none.
+fn flush_or_merge_if_due(dir: Path, edit manifest: Manifest, damaged: [Extent]) -> Bool {
+  proved require manifest.is_well_numbered()
+  claim before folder.save_manifest(_, saved) { only_rearranges(saved, old manifest) }
+  claim before folder.use_run(file, _) { not damaged.has(file) }
+
+  if manifest.logged_entries >= manifest.sizes.run_size {
+    flush(dir, edit manifest)
+  } else {
+    plan = planning.next_due(manifest.runs, manifest.sizes, damaged) else return false
+    compaction.carry_out(dir, edit manifest, plan)
   }
+
+  true
 }
 
-// Makes the flush or the merge that's due next. If there's none, it only tidies, and returns false.
-fn do_next_due(dir: Path, damaged: [Extent] = []) -> Bool {
+// Each change begins by removing the files that the one before it replaced. So the last, which
+// finds nothing due, leaves no unused file behind.
+fn flush_and_merge_while_due(dir: Path, damaged: [Extent] = []) {
   claim before folder.save_manifest(_, saved) {
     last folder.read_manifest returned was and only_rearranges(saved, was)
   }
 
   claim before folder.use_run(file, _) { not damaged.has(file) }
 
-  rearrange(dir, (edit manifest) => {
-    if manifest.logged_entries >= manifest.sizes.run_size {
-      flush(dir, edit manifest)
-    } else {
-      plan = planning.next_due(manifest.runs, manifest.sizes, damaged) else return false
-      compaction.carry_out(dir, edit manifest, plan)
-    }
-
-    true
-  })
+  var was_due = true
+  while was_due {
+    was_due = store.change_under_lock(dir, (edit manifest) => {
+      flush_or_merge_if_due(dir, edit manifest, damaged)
+    })
+  }
 }
 
-// Flushes the log if it's full, and compacts the levels that are. Call this after a write, once
-// that has been acknowledged. Merges that need one of the `damaged` runs are left for later.
-pub fn maintain(dir: Path, damaged: [Extent] = []) {
-  claim before folder.read_manifest(_) { folder.lock_for_writing(dir) returned _ }
+// The runs that a failed flush or merge had written may have filled the disk.
+fn free_disk_on_failure<E>(dir: Path, work: fn() fails E) {
+  work() catch e {
+    store.free_disk_space(dir) catch _ {}  // The first failure is the one to report.
+    fail e
+  }
+}
+
+// Waits for a turn, flushes the log if it's full, and merges the levels that are. Call this once a
+// write has been acknowledged. Merges that need one of the `damaged` runs are left for later.
+pub fn catch_up(dir: Path, damaged: [Extent] = []) {
+  claim before folder.read_manifest(_) { folder.wait_for_turn(dir) returned _ }
   claim before folder.save_manifest(_, saved) {
     last folder.read_manifest returned was and only_rearranges(saved, was)
   }
@@ -47,14 +59,14 @@ pub fn maintain(dir: Path, damaged: [Extent] = []) {
   // A run that's known to be damaged is never tried again.
   claim before folder.use_run(file, _) { not damaged.has(file) }
 
-  _lock = folder.lock_for_writing(dir)
-  while do_next_due(dir, damaged) {}
+  _turn = folder.wait_for_turn(dir)
+  free_disk_on_failure(dir, () => flush_and_merge_while_due(dir, damaged))
 }
 
 // Flushes the log, and merges `level` into the next. With no level it merges them all, which leaves
 // no withdrawal, no scan that's hidden, and no run that's over the store's size.
 pub fn compact(dir: Path, level: Size? = none) {
-  claim before folder.read_manifest(_) { folder.lock_for_writing(dir) returned _ }
+  claim before folder.read_manifest(_) { folder.wait_for_turn(dir) returned _ }
   claim before folder.save_manifest(_, saved) {
     last folder.read_manifest returned was and only_rearranges(saved, was)
   }
@@ -70,16 +82,18 @@ pub fn compact(dir: Path, level: Size? = none) {
     last folder.read_manifest returned was and runs == was.runs
   }
 
-  _lock = folder.lock_for_writing(dir)
-  rearrange(dir, (edit manifest) => flush(dir, edit manifest))
-  rearrange(dir, (edit manifest) => {
-    requested = match level {
-      some(source) => planning.whole_level(manifest.runs, source)
-      none => planning.all_levels(manifest.runs)
-    }
+  _turn = folder.wait_for_turn(dir)
+  free_disk_on_failure(dir, () => {
+    store.change_under_lock(dir, (edit manifest) => flush(dir, edit manifest))
+    store.change_under_lock(dir, (edit manifest) => {
+      requested = match level {
+        some(source) => planning.whole_level(manifest.runs, source)
+        none => planning.all_levels(manifest.runs)
+      }
 
-    if requested is some(plan) { compaction.carry_out(dir, edit manifest, plan) }
+      if requested is some(plan) { compaction.carry_out(dir, edit manifest, plan) }
+    })
+
+    flush_and_merge_while_due(dir)
   })
-
-  while do_next_due(dir) {}
 }
