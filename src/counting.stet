@@ -64,19 +64,8 @@ pub fn withdraw_and_count<E>(
   withdrawal: Withdrawal,
   acknowledge: fn() fails E,
 ) -> Tally {
-  // It writes as `write` does.
   claim before folder.save_manifest(_, saved) {
-    last folder.append_to_log(_, _, _) returned log and saved.log == log
-  }
-
-  claim if succeeds { folder.save_manifest returned _ }
-  claim before folder.read_manifest(_) { folder.wait_for_turn(dir) returned _ }
-  claim before folder.save_manifest(_, saved) {
-    last folder.read_manifest returned was and saved.runs == was.runs and every contents: Contents {
-      if contents.matches_files() {
-        contents.has_change(saved, was, Layer.of_withdrawal(withdrawal))
-      }
-    }
+    store.commits_just(saved, Layer.of_withdrawal(withdrawal))
   }
 
   // No run is read until the withdrawal is safe, and a reader's lock keeps the old ones.

@@ -42,6 +42,16 @@ claim never uses files except [
   folder.remove_unused_files,
 ]
 
+// A writer waits for its turn before it locks the manifest, and it only reads that under the lock.
+claim before folder.lock_manifest(dir) inside store.write,
+    counting.withdraw_and_count,
+    upkeep.catch_up,
+    upkeep.compact {
+  folder.wait_for_turn(dir) returned _
+}
+
+claim never uses folder.read_manifest except [store.change_under_lock, reading.read, show_and_check]
+
 // True if the manifest that was locked hasn't been replaced, which would let another writer in.
 spec fn is_alone() -> Bool {
   folder.lock_manifest returned _ and folder.save_manifest never called

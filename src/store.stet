@@ -31,7 +31,18 @@ pub fn free_disk_space(dir: Path) {
   change_under_lock(dir, (edit _manifest) => {})
 }
 
-// Logs a change, and returns the manifest from just before it.
+// The rule for a write: the manifest that's saved has the log that was just added to, and holds
+// what the last one did, with this change and no other.
+pub spec fn commits_just(saved: Manifest, change: Layer) -> Bool {
+  (last folder.append_to_log(_, _, _) returned log and saved.log == log)
+    and last folder.read_manifest returned was
+    and saved.runs == was.runs
+    and every contents: Contents {
+      if contents.matches_files() { contents.has_change(saved, was, change) }
+    }
+}
+
+// Logs a change, and returns the manifest from just before it. The caller has to have its turn.
 pub fn commit(dir: Path, change: Layer) -> Manifest {
   change_under_lock(dir, (edit manifest) => {
     was = copy manifest
@@ -45,17 +56,8 @@ pub fn commit(dir: Path, change: Layer) -> Manifest {
 // Logs a batch of scans or a withdrawal. It's durable once this returns. After a kill or a failure,
 // the store has all of it or none.
 pub fn write(dir: Path, change: Layer) {
-  claim before folder.save_manifest(_, saved) {
-    last folder.append_to_log(_, _, _) returned log and saved.log == log
-  }
-
+  claim before folder.save_manifest(_, saved) { commits_just(saved, change) }
   claim if succeeds { folder.save_manifest returned _ }
-  claim before folder.read_manifest(_) { folder.wait_for_turn(dir) returned _ }
-  claim before folder.save_manifest(_, saved) {
-    last folder.read_manifest returned was and saved.runs == was.runs and every contents: Contents {
-      if contents.matches_files() { contents.has_change(saved, was, change) }
-    }
-  }
 
   _turn = folder.wait_for_turn(dir)
   _ = commit(dir, change)

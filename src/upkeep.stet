@@ -51,7 +51,6 @@ fn free_disk_on_failure<E>(dir: Path, work: fn() fails E) {
 // Waits for a turn, flushes the log if it's full, and merges the levels that are. Call this once a
 // write has been acknowledged. Merges that need one of the `damaged` runs are left for later.
 pub fn catch_up(dir: Path, damaged: [Extent] = []) {
-  claim before folder.read_manifest(_) { folder.wait_for_turn(dir) returned _ }
   claim before folder.save_manifest(_, saved) {
     last folder.read_manifest returned was and only_rearranges(saved, was)
   }
@@ -66,7 +65,6 @@ pub fn catch_up(dir: Path, damaged: [Extent] = []) {
 // Flushes the log, and merges `level` into the next. With no level it merges them all, which leaves
 // no withdrawal, no scan that's hidden, and no run that's over the store's size.
 pub fn compact(dir: Path, level: Size? = none) {
-  claim before folder.read_manifest(_) { folder.wait_for_turn(dir) returned _ }
   claim before folder.save_manifest(_, saved) {
     last folder.read_manifest returned was and only_rearranges(saved, was)
   }
