@@ -5,6 +5,7 @@ import streams
 import system
 import ./compaction
 import ./counting
+import ./damage_report { DamageReport, ReportedDamage }
 import ./flushing
 import ./folder
 import ./keys { Hours, Range, everything }
@@ -118,9 +119,6 @@ Compact is cli.Cli
 
 data BadLine { number: Int, mistake: Mistake }
 
-// A command did all that it was asked to, but met damaged files, which it has already reported.
-data ReportedDamage {}
-
 // Makes a change durable, and only then says so.
 fn write_and_acknowledge(dir: Path, change: Layer, acknowledgment: Str) {
   claim before io.write_stdout(_) { store.write(dir, change) returned _ }
@@ -139,22 +137,24 @@ fn print_taken(taken: Tally) {
 }
 
 // A damaged run costs the numbers, but not the withdrawal, or the upkeep that can do without it.
-fn withdraw_and_count(dir: Path, withdrawal: Withdrawal) {
+fn withdraw_and_print_count(dir: Path, withdrawal: Withdrawal) {
   claim never uses Stdout except [print_withdrawn, print_taken]
   claim before print_withdrawn() { folder.save_manifest returned _ }
   claim before print_taken(printed) {
     print_withdrawn returned _
-      and last counting.withdraw_and_count(dir, withdrawal, _) returned counted
-      and printed == counted
+      and last counting.withdraw_and_count(dir, withdrawal, _) returned tally
+      and printed == tally
   }
 
   claim if succeeds { print_taken returned _ }
 
-  taken = counting.withdraw_and_count(
-    dir, withdrawal, print_withdrawn,
-  ) catch folder.DamagedRun(run) {
-    Log.line("historian: the readings were withdrawn, but can't be counted: {run}")
-    upkeep.catch_up(dir, [run.file])
+  var damage = DamageReport.new()
+  counted = damage.attempt("the readings were withdrawn, but can't be counted: ", () => {
+    counting.withdraw_and_count(dir, withdrawal, print_withdrawn)
+  })
+
+  taken = counted else {
+    upkeep.catch_up(dir, damage.files)
     fail ReportedDamage {}
   }
 
@@ -166,7 +166,7 @@ type Loader {
   batch: List<Scan> = [],
   count: Int = 0,
   last_line: Int = 0,
-  damaged: List<Extent> = [],  // The runs that it has reported, and doesn't try to merge again.
+  damage: DamageReport = DamageReport.new(),  // It doesn't try to merge these runs again.
 }
 
 // Does all the upkeep that's due and doesn't need a damaged run.
@@ -175,13 +175,8 @@ fn Loader.catch_up(edit self, dir: Path) {
   claim after upkeep.catch_up(_, _) failed folder.DamagedRun(_) { Log.line called }
 
   loop {
-    upkeep.catch_up(dir, @damaged) catch folder.DamagedRun(run) {
-      Log.line("historian: {run}")
-      @damaged.push(run.file)
-      continue
-    }
-
-    return
+    damaged = copy @damage.files
+    if @damage.attempt(() => upkeep.catch_up(dir, damaged)) is not none { return }
   }
 }
 
@@ -229,7 +224,7 @@ fn load(dir: Path, file: cli.File?, batch_size: BatchSize)
 
   loader.store_batch(dir)
   if loader.count == 0 { print_no_scans() }
-  if not loader.damaged.is_empty() { fail ReportedDamage {} }
+  loader.damage.fail_if_any()
 }
 
 fn print_no_scans() { io.write_stdout("the input has no scans\n") }
@@ -280,27 +275,27 @@ fn show_and_check(dir: Path) {
   _lock = folder.lock_for_reading(dir)  // So a run that a writer replaces isn't taken for lost.
   manifest = folder.read_manifest(dir)
   print_status(manifest)
-  var is_sound = true
-  folder.check_log(dir, manifest.log) catch problem {
-    Log.line("historian: {problem}")
-    is_sound = false
-  }
+  var damage = DamageReport.new()
 
-  for run in manifest.runs {
-    folder.check_run(dir, run) catch problem {
-      Log.line("historian: {problem}")
-      is_sound = false
+  // No other command can go on without the log, so `attempt` doesn't catch this.
+  folder.check_log(dir, manifest.log) catch problem { damage.add(manifest.log, "{problem}") }
+  for at, run in manifest.runs {
+    invariant if damage.files.is_empty() {
+      folder.check_log(dir, manifest.log) returned _
+        and every checked in manifest.runs[..at] { folder.check_run(dir, checked) returned _ }
     }
+
+    _ = damage.attempt(() => folder.check_run(dir, run))
   }
 
-  if not is_sound { fail ReportedDamage {} }
+  damage.fail_if_any()
 }
 
 fn execute(command: Command) {
   // So nothing but the first two can say that a write is safe.
   claim never uses Stdout except [
     write_and_acknowledge,
-    withdraw_and_count,
+    withdraw_and_print_count,
     print_no_scans,
     print_scans,
     print_status,
@@ -318,7 +313,7 @@ fn execute(command: Command) {
       hours = notation.parse_hours(options.since, options.until)
       withdrawal = notation.parse_withdrawal(from, to, hours, options.lone_sensor())
       if options.count {
-        withdraw_and_count(dir.path(), withdrawal)
+        withdraw_and_print_count(dir.path(), withdrawal)
       } else {
         write_and_acknowledge(dir.path(), Layer.of_withdrawal(withdrawal), "withdrawn")
       }
