@@ -2,6 +2,8 @@
 import server/scenarios { CommandResult, read_file, run_command, start_command, becomes_true }
 import ./commands { heading, output_of, row, took }
 import ./samples { Model, Row, Stretch, Times }
+import ./scans { Scan }
+import ./tally { Tally }
 
 with scenarios
 
