@@ -350,7 +350,7 @@ pub fn read_run(dir: Path, run: Run) -> Layer fails DamagedRun {
 
 // Saves a layer as a run, durably. It isn't part of the store until a saved manifest lists it.
 pub fn write_run(dir: Path, number: Size, level: Size, layer: Layer) -> Run {
-  require layer.entry_count() > 0
+  require layer.entry_count() > 0 and layer.selective.is_empty()
   claim if succeeds {
     every cell: Cell {
       if layer.hides(cell) { result.range.has(cell.key) }
@@ -376,7 +376,7 @@ pub fn write_run(dir: Path, number: Size, level: Size, layer: Layer) -> Run {
     level,
     range: layer.span() else panic("a layer with entries has a span"),
     scan_count: layer.scans.size,
-    withdrawal_count: layer.withdrawn.ranges.size + layer.selective.size,
+    withdrawal_count: layer.withdrawn.ranges.size,
   }
 }
 

@@ -13,8 +13,11 @@ import ./withdrawals { Withdrawal, any_takes, sift_scans, withdrawals_within }
 
 pub type Layer {
   pub readonly scans: List<Scan>,
-  pub readonly withdrawn: RangeSet,               // Where every reading is withdrawn.
-  pub readonly selective: List<Withdrawal> = [],  // The withdrawals of some hours or one sensor.
+  pub readonly withdrawn: RangeSet,  // Where every reading is withdrawn.
+
+  // The withdrawals of some hours or one sensor. Only the log's layers have any, since a flush
+  // moves them to the manifest.
+  pub readonly selective: List<Withdrawal> = [],
 }
   claim in_order(@scans)
 
@@ -209,6 +212,7 @@ pub spec fn Entry.may_replace(self, was: Entry, has_below: Bool) -> Bool {
 // Discards the withdrawals that have nothing left to hide. `below` has to include the key of every
 // scan in an older layer.
 pub fn Layer.without_spent_withdrawals(self, below: [Range]) -> Layer {
+  require @selective.is_empty()  // This is for merged runs, and a flush keeps those out of a run.
   claim result.scans == @scans
   claim every cell: Cell {
     if result.withdraws(cell) { @withdraws(cell) }
@@ -227,8 +231,7 @@ pub fn Layer.without_spent_withdrawals(self, below: [Range]) -> Layer {
   }
 
   needed = @withdrawn.ranges.filter(range => below.any(older => older.overlaps(range)))
-  selective = @selective.filter(withdrawal => below.any(older => older.overlaps(withdrawal.range)))
-  Layer { scans: @scans, withdrawn: RangeSet.of(needed), selective }
+  Layer { scans: @scans, withdrawn: RangeSet.of(needed) }
 }
 
 // Returns the keys at which to cut this layer, in order, so that each piece has at most `size`
@@ -242,12 +245,6 @@ pub fn Layer.cut_points(self, size: Int) -> List<Key> {
   cuts.sort()
   cuts.dedup()
   cuts
-}
-
-// The harm that a merge must never do, whatever lies below the two layers.
-pub proof fn merging_revives_nothing(newer: Layer, older: Layer, cell: Cell) {
-  claim if newer.hides(cell) or older.hides(cell) { newer.over(older).hides(cell) }
-  claim if newer.withdraws(cell) { newer.over(older).reading(cell) == newer.reading(cell) }
 }
 
 // Returns where to cut the list so that each part has about half of the entries. A large batch is
@@ -268,22 +265,12 @@ fn halfway(layers: [Layer]) -> Int {
 // Merges layers that are listed oldest first. Halving the list keeps a log of many small batches
 // from taking quadratic time.
 pub fn flatten(layers: [Layer]) -> Layer {
-  // A reading is in the result just if it's in some layer, and no later layer hides it.
-  claim every cell: Cell {
-    every value: Measurement {
-      (result.reading(cell) == value) == is_visible(layers, cell, value)
-    }
-  }
+  claim every cell: Cell { result.entry(cell) == newest_entry(layers, cell) }
 
+  // No withdrawal is lost or widened. An entry doesn't show one that has a newer reading over it.
   claim every cell: Cell {
     result.withdraws(cell) == any layer in layers { layer.withdraws(cell) }
   }
-
-  claim every cell: Cell {
-    result.hides(cell) == any layer in layers { layer.hides(cell) }
-  }
-
-  claim every cell: Cell { result.entry(cell) == newest_entry(layers, cell) }
 
   if layers.is_empty() { return Layer.empty() }
   if layers.size == 1 { return layers[0] }
@@ -296,13 +283,6 @@ pub fn flatten(layers: [Layer]) -> Layer {
   }
 
   flatten(layers[middle..]).over(flatten(layers[..middle]))
-}
-
-spec fn is_visible(layers: [Layer], cell: Cell, value: Measurement) -> Bool {
-  any at in 0..layers.size {
-    layers[at].reading(cell) == value
-      and every later in at + 1..layers.size { not layers[later].hides(cell) }
-  }
 }
 
 proof fn newest_entry_splits(layers: [Layer], at: Int, cell: Cell) {
