@@ -3,8 +3,7 @@ import sim
 import server/scenarios {
   CommandResult, main_host, read_file_bytes, remove_file, run_command, write_file,
 }
-import ./commands { minute_0, output_of, row }
-import ./main
+import ./commands { minute_0, output_of, row, with_store }
 
 with scenarios
 
@@ -17,25 +16,21 @@ fn with_lone_run(scene: fn()) {
     7,2027-01-06T12:00:00Z,43,104
 
     """
-  scenarios.run(main.main, autostart: false, () => {
-    _ = output_of("create mill --run-size 3")
-    _ = output_of("load mill", scans)
-    scene()
-  })
+  with_store("--run-size 3", scans, scene)
 }
 
 fn lose_lone_run() {
   if each(true, false) {
-    write_file("mill/000002.run", "x".repeat(90))
+    write_file("db/000002.run", "x".repeat(90))
   } else {
-    remove_file("mill/000002.run")
+    remove_file("db/000002.run")
   }
 }
 
 test "status counts a run that's lost, and then names it" {
   with_lone_run(() => {
     lose_lone_run()
-    expect run_command("status mill") == CommandResult {
+    expect run_command("status db") == CommandResult {
       exit_code: 3,
       stdout: "log: 0 entries\nlevel 0: 1 run, 3 scans, 0 withdrawals, 88 bytes\n",
       stderr: warning,
@@ -45,28 +40,27 @@ test "status counts a run that's lost, and then names it" {
 
 // There are runs at three levels, one of them wholly withdrawn, and two records in the log.
 fn with_deep_store(scene: fn()) {
-  scenarios.run(main.main, autostart: false, files: [("new.csv", row(9, 0, 8))], () => {
-    _ = output_of("create mill --run-size 3")
+  with_store("--run-size 3", files: [("new.csv", row(9, 0, 8))], () => {
     for reel in 1..=2 {
-      _ = output_of("load mill", row(reel, 0, 5) + row(reel, 1, 5))
-      for level in 0..3 - reel { _ = output_of("compact mill --level {level}") }
+      _ = output_of("load db", row(reel, 0, 5) + row(reel, 1, 5))
+      for level in 0..3 - reel { _ = output_of("compact db --level {level}") }
     }
 
-    _ = output_of("load mill", row(3, 0, 5) + row(3, 1, 5) + row(3, 2, 5))
-    _ = output_of("withdraw mill 1")
-    _ = output_of("withdraw mill {minute_0}")
+    _ = output_of("load db", row(3, 0, 5) + row(3, 1, 5) + row(3, 2, 5))
+    _ = output_of("withdraw db 1")
+    _ = output_of("withdraw db {minute_0}")
     scene()
   })
 }
 
 fn all_files() -> Map<Text, List<u8>> {
   var files = main_host().edit_disk((edit disk) => disk.files)
-  files.retain((path, _) => path.starts_with("mill/"))
+  files.retain((path, _) => path.starts_with("db/"))
   files
 }
 
 fn runs_and_logs() -> List<Text> {
-  names = all_files().keys().map(path => Text(path.trim_prefix("mill/")))
+  names = all_files().keys().map(path => Text(path.trim_prefix("db/")))
   names.filter(name => name.ends_with(".run") or name.ends_with(".wal")).sorted()
 }
 
@@ -74,7 +68,7 @@ type Harm = changed(at: u16) | cut(at: u16) | lengthened | removed | unreadable
 
 // Returns false if it does no damage. A log ignores what follows it, which a killed writer leaves.
 fn damage(name: Str, harm: Harm) -> Bool {
-  path = "mill/{name}"
+  path = "db/{name}"
   var contents = read_file_bytes(path) else panic("it was listed")
   match harm {
     :changed(at) => contents[Int(at) % contents.size] ^= 1
@@ -92,7 +86,7 @@ fn damage(name: Str, harm: Harm) -> Bool {
 test "status names just the damaged files, once each, and changes nothing" (harms: [Harm?; 4]) {
   set_time_limit(120s)
   with_deep_store(() => {
-    (report, names) = (output_of("status mill"), runs_and_logs())
+    (report, names) = (output_of("status db"), runs_and_logs())
     expect names.size == harms.size
     var damaged = List<Text>()
     for at, name in names {
@@ -100,11 +94,11 @@ test "status names just the damaged files, once each, and changes nothing" (harm
     }
 
     // These aren't in use, and status doesn't need the lock.
-    for name in ["000001.run", "000099.wal"] { write_file("mill/{name}", "left by a kill") }
-    remove_file("mill/lock")
+    for name in ["000001.run", "000099.wal"] { write_file("db/{name}", "left by a kill") }
+    remove_file("db/lock")
 
     files = all_files()
-    ended = run_command("status mill")
+    ended = run_command("status db")
     expect ended.stdout == report and ended.exit_code == if damaged.is_empty() { 0 } else { 3 }
     expect ended.stderr.lines().size == damaged.size
     expect damaged.all(name => ended.stderr.contains(name))
@@ -114,12 +108,12 @@ test "status names just the damaged files, once each, and changes nothing" (harm
 
 test "wherever status is, a writer doesn't wait for it, or make it see damage" {
   set_time_limit(120s)
-  (writer, operation) = (each("load mill new.csv", "compact mill"), each(1..=50))
+  (writer, operation) = (each("load db new.csv", "compact db"), each(1..=50))
   with_deep_store(() => {
     (ended, written) = sim.pause_at_file_operation(
       operation,
       1h,
-      () => run_command("status mill"),
+      () => run_command("status db"),
       _ => {
         started = Clock.monotonic()
         _ = output_of(writer)
@@ -134,13 +128,13 @@ test "wherever status is, a writer doesn't wait for it, or make it see damage" {
 
 test "wherever a writer is, status finds the store sound" {
   set_time_limit(120s)
-  (writer, operation) = (each("load mill new.csv", "compact mill"), each(1..=400))
+  (writer, operation) = (each("load db new.csv", "compact db"), each(1..=400))
   with_deep_store(() => {
     (_, report) = sim.pause_at_file_operation(
       operation,
       1s,
       () => output_of(writer),
-      _ => { output_of("status mill") },
+      _ => { output_of("status db") },
     )
 
     if operation == 400 { expect report is none }
@@ -149,15 +143,15 @@ test "wherever a writer is, status finds the store sound" {
 
 test "a full compaction names the only run if it's lost, and a good copy mends the store" {
   with_lone_run(() => {
-    if each(true, false) { _ = output_of("compact mill") }
-    rows = output_of("read mill")
-    good_copy = read_file_bytes("mill/000002.run") else panic("the log was flushed")
+    if each(true, false) { _ = output_of("compact db") }
+    rows = output_of("read db")
+    good_copy = read_file_bytes("db/000002.run") else panic("the log was flushed")
     lose_lone_run()
-    expect run_command("compact mill") == CommandResult { exit_code: 3, stderr: warning }
+    expect run_command("compact db") == CommandResult { exit_code: 3, stderr: warning }
 
-    write_file("mill/000002.run", good_copy)
-    _ = output_of("compact mill")
-    expect output_of("read mill") == rows
+    write_file("db/000002.run", good_copy)
+    _ = output_of("compact db")
+    expect output_of("read db") == rows
   })
 }
 
@@ -171,23 +165,22 @@ test "a full compaction never passes over a damaged run" (
   harm: Harm,
 ) {
   set_time_limit(120s)
-  scenarios.run(main.main, autostart: false, () => {
-    _ = output_of("create mill --run-size 1")
+  with_store("--run-size 1", () => {
     for reel in 0..count {
-      _ = output_of("load mill", row(reel, 0, 5))
-      for level in 0..levels[reel] { _ = output_of("compact mill --level {level}") }
+      _ = output_of("load db", row(reel, 0, 5))
+      for level in 0..levels[reel] { _ = output_of("compact db --level {level}") }
     }
 
-    (rows, names) = (output_of("read mill"), runs_and_logs())
+    (rows, names) = (output_of("read db"), runs_and_logs())
     name = names[Int(choice) % names.size]
-    good_copy = read_file_bytes("mill/{name}") else panic("it was listed")
+    good_copy = read_file_bytes("db/{name}") else panic("it was listed")
     expect damage(name, harm)
-    ended = run_command("compact mill")
+    ended = run_command("compact db")
     expect ended.exit_code == 3 and ended.stdout == "" and ended.stderr.contains(name)
 
     main_host().edit_disk((edit disk) => disk.denied.clear())
-    write_file("mill/{name}", good_copy)
-    for command in ["compact mill", "status mill"] { _ = output_of(command) }
-    expect output_of("read mill") == rows
+    write_file("db/{name}", good_copy)
+    for command in ["compact db", "status db"] { _ = output_of(command) }
+    expect output_of("read db") == rows
   })
 }

@@ -1,5 +1,6 @@
 // Helpers for the tests that run the real command on a simulated machine.
 import server/scenarios { run_command }
+import ./main
 
 pub const heading = "reel,time,moisture,thickness\n"
 
@@ -22,4 +23,28 @@ pub fn output_of(arguments: Str, input: Str = "") -> Text {
   ended = run_command(arguments, input: input)
   expect ended.exit_code == 0 and ended.stderr == ""
   ended.stdout
+}
+
+// Plays a scene on a machine that has the command and these files, and no store.
+pub fn with_machine(files: [(Str, [u8])] = [], scene: fn()) {
+  scenarios.run(main.main, autostart: false, files: files, scene)
+}
+
+// The same, once the store `db` has been created with these options, and has had the rows loaded.
+pub fn with_store(options: Str = "", rows: Str = "", files: [(Str, [u8])] = [], scene: fn()) {
+  with_machine(files, () => {
+    _ = output_of("create db {options}")
+    if not rows.is_empty() { _ = output_of("load db", rows) }
+    scene()
+  })
+}
+
+// Reels 1 to 3 have a run each at level 0. With a run size of 1 every write flushes, so the next
+// one also merges at two levels. 2.csv corrects reel 2, and 4.csv and 5.csv each add a reel.
+pub fn with_busy_store(scene: fn()) {
+  files: [(Str, [u8])] = [("2.csv", row(2, 0, 8)), ("4.csv", row(4, 0, 8)), ("5.csv", row(5, 0, 8))]
+  with_store("--run-size 1 --growth 2", files: files, () => {
+    for reel in 1..=3 { _ = output_of("load db", row(reel, 0, 99)) }
+    scene()
+  })
 }

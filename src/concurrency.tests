@@ -1,23 +1,13 @@
 // These tests run several commands on one store at the same time.
 import tasks
-import server/scenarios { check_concurrent, run_command, write_file }
-import ./commands { heading, minute_0, output_of, row, took }
-import ./main
+import server/scenarios { check_concurrent, run_command }
+import ./commands { heading, minute_0, output_of, row, took, with_busy_store, with_machine }
 
 with scenarios
 
-// With a run size of 1 every write flushes, and the next one here also merges level 0.
-fn with_busy_store(scene: fn()) {
-  scenarios.run(main.main, autostart: false, files: [("new.csv", row(2, 0, 8))], () => {
-    _ = output_of("create db --run-size 1 --growth 2")
-    for reel in 1..=3 { _ = output_of("load db", row(reel, 0, 99)) }
-    scene()
-  })
-}
-
 test "two commands at once act as if one ran after the other" {
   set_time_limit(300s)
-  commands = ["load db new.csv", "withdraw db 2 3", "compact db", "read db"]
+  commands = ["load db 2.csv", "withdraw db 2 3", "compact db", "read db"]
   (first, second) = (commands[each(0..4)], commands[each(0..4)])
   with_busy_store(() => check_concurrent(first, second, reads: ["read db"]))
 }
@@ -25,7 +15,7 @@ test "two commands at once act as if one ran after the other" {
 test "a withdrawal by hours and another command act as if one ran after the other" {
   set_time_limit(300s)
   withdrawal = "withdraw db {minute_0} --only moisture"
-  other = each("load db new.csv", "compact db", "read db {minute_0}")
+  other = each("load db 2.csv", "compact db", "read db {minute_0}")
   with_busy_store(() => {
     if each(true, false) {
       check_concurrent(withdrawal, other, reads: ["read db"])
@@ -39,9 +29,8 @@ test "a withdrawal by hours and another command act as if one ran after the othe
 test "a counted withdrawal and another command act as if one ran after the other" {
   set_time_limit(300s)
   withdrawal = "withdraw db {minute_0} --count"
-  other = each("load db later.csv", "withdraw db 2 3 --count", "compact db")
+  other = each("load db 4.csv", "withdraw db 2 3 --count", "compact db")
   with_busy_store(() => {
-    write_file("later.csv", row(4, 0, 8))
     if each(true, false) {
       check_concurrent(withdrawal, other, reads: ["read db"])
     } else {
@@ -62,15 +51,13 @@ test "of withdrawals at once, just one counts each reading" {
 }
 
 test "of two commands that create one store, just one succeeds" {
-  scenarios.run(main.main, autostart: false, () => {
-    check_concurrent("create db", "create db --run-size 1")
-  })
+  with_machine(() => { check_concurrent("create db", "create db --run-size 1") })
 }
 
 test "four commands at once lose none of each other's work" {
   set_time_limit(300s)
   with_busy_store(() => {
-    commands = ["load db new.csv", "withdraw db 3", "compact db", "read db 1"]
+    commands = ["load db 2.csv", "withdraw db 3", "compact db", "read db 1"]
     ended = simulate(only: [], () => tasks.map(commands, command => run_command(command)))
     expect ended.all(command => command.exit_code == 0)
     expect ended[3].stdout == heading + row(1, 0, 99)

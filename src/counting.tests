@@ -1,17 +1,8 @@
 // These tests count what a withdrawal took, with the real command.
 import server/scenarios { run_command }
-import ./commands { heading, minute_0, output_of, row, took }
-import ./main
+import ./commands { heading, minute_0, output_of, row, took, with_machine, with_store }
 
 with scenarios
-
-fn with_scans(rows: Str, scene: fn()) {
-  scenarios.run(main.main, autostart: false, () => {
-    _ = output_of("create db")
-    _ = output_of("load db", rows)
-    scene()
-  })
-}
 
 test "a wrong year takes nothing, and the right one counts each reading that a read showed" {
   scans = """
@@ -26,7 +17,7 @@ test "a wrong year takes nothing, and the right one counts each reading that a r
     3,2027-01-06T09:40:00Z,44,
 
     """
-  scenarios.run(main.main, autostart: false, () => {
+  with_machine(() => {
     _ = output_of("create mill --run-size 2 --growth 2")
     expect output_of("load mill --batch 2", scans)
       == [2, 4, 6, 8, 9].map(n => "stored {n} scans, through line {n}\n").join("")
@@ -55,7 +46,7 @@ test "a wrong year takes nothing, and the right one counts each reading that a r
 }
 
 test "the numbers have commas between the thousands" {
-  with_scans(List.filled_by(1441, reel => row(reel, 0, 5)).join(""), () => {
+  with_store(rows: List.filled_by(1441, reel => row(reel, 0, 5)).join(""), () => {
     expect output_of("withdraw db {minute_0} --only moisture --count")
       == "withdrawn\ntook 1,441 moisture readings and 0 thickness readings\n"
     expect output_of("withdraw db 0 --count")
@@ -67,7 +58,7 @@ test "the numbers have commas between the thousands" {
 
 test "a withdrawal that names both sensors counts both, and takes nothing the second time" {
   command = "withdraw db 7 --only thickness --only moisture --count"
-  with_scans(row(7, 0, 0) + row(7, 1, 6) + row(8, 0, 7), () => {
+  with_store(rows: row(7, 0, 0) + row(7, 1, 6) + row(8, 0, 7), () => {
     expect output_of(command) == took(2, 2)
     _ = output_of(each("status db", "compact db --level 0", "compact db"))
     expect output_of(command) == took(0, 0)
@@ -78,7 +69,7 @@ test "a withdrawal that names both sensors counts both, and takes nothing the se
 test "the first and last possible scans are counted" {
   (first, last) = ("0000-01-01T00:00:00.000Z", "9999-12-31T23:59:59.999999Z")
   names = each("0 9223372036854775807", "--since {first} --until {last}")
-  with_scans("0,{first},1,2\n9223372036854775807,{last},3,\n", () => {
+  with_store(rows: "0,{first},1,2\n9223372036854775807,{last},3,\n", () => {
     _ = output_of(each("status db", "compact db"))
     expect output_of("withdraw db {names} --count") == took(2, 1)
   })

@@ -6,8 +6,7 @@ import server/scenarios {
   CommandResult, becomes_true, check_all_or_nothing, main_host, read_file_bytes, remove_file,
   run_command, set_disk_fault, start_command, write_file,
 }
-import ./commands { heading, minute_0, output_of, row, took }
-import ./main
+import ./commands { heading, minute_0, output_of, row, took, with_store }
 import ./manifest { Manifest, Run }
 import ./notation
 import ./planning
@@ -18,13 +17,9 @@ const warning = "historian: the store's file 000002.run is damaged or missing\n"
 
 // The store's one run has reel 7, and is at level 0. Three more runs make a merge of it due.
 fn with_damaged_run(scene: fn()) {
-  scenarios.run(main.main, autostart: false, () => {
-    _ = output_of("create mill --run-size 2")
-    _ = output_of(
-      "load mill",
-      "7,2027-01-06T08:00:00Z,6.4,104.2\n7,2027-01-06T08:00:30Z,6.5,104.5\n",
-    )
-    write_file("mill/000002.run", "damaged")
+  scans = "7,2027-01-06T08:00:00Z,6.4,104.2\n7,2027-01-06T08:00:30Z,6.5,104.5\n"
+  with_store("--run-size 2", scans, () => {
+    write_file("db/000002.run", "damaged")
     scene()
   })
 }
@@ -52,15 +47,15 @@ test "scans are loaded, withdrawn, corrected and read past a damaged run" {
 
     """
   with_damaged_run(() => {
-    expect run_command("load mill --batch 2", input: reel_8) == CommandResult {
+    expect run_command("load db --batch 2", input: reel_8) == CommandResult {
       exit_code: 3,
       stdout: [2, 4, 6, 8, 10].map(n => "stored {n} scans, through line {n}\n").join(""),
       stderr: warning,
     }
 
-    expect run_command("withdraw mill 8@2027-01-06T08:50:30Z 8@2027-01-06T08:52:00Z")
+    expect run_command("withdraw db 8@2027-01-06T08:50:30Z 8@2027-01-06T08:52:00Z")
       == CommandResult { exit_code: 3, stdout: "withdrawn\n", stderr: warning }
-    expect run_command("load mill --batch 1", input: with_bad_line) == CommandResult {
+    expect run_command("load db --batch 1", input: with_bad_line) == CommandResult {
       exit_code: 1,
       stdout: """
         stored 1 scan, through line 1
@@ -71,8 +66,8 @@ test "scans are loaded, withdrawn, corrected and read past a damaged run" {
       stderr: warning + "historian: line 4: {notation.Mistake.bad_time.message}\n",
     }
 
-    expect run_command("compact mill") == CommandResult { exit_code: 3, stderr: warning }
-    expect output_of("read mill 8 9") == """
+    expect run_command("compact db") == CommandResult { exit_code: 3, stderr: warning }
+    expect output_of("read db 8 9") == """
       reel,time,moisture,thickness
       8,2027-01-06T08:50:00.000Z,6,103
       8,2027-01-06T08:51:00.000Z,7.25,103.2
@@ -85,13 +80,13 @@ test "scans are loaded, withdrawn, corrected and read past a damaged run" {
       9,2027-01-06T09:40:30.000Z,6.7,104
 
       """
-    expect run_command("read mill 7")
+    expect run_command("read db 7")
       == CommandResult { exit_code: 3, stdout: heading, stderr: warning }
   })
 }
 
 fn saved_manifest() -> Manifest {
-  saved = read_file_bytes("mill/manifest") else panic("there's a store")
+  saved = read_file_bytes("db/manifest") else panic("there's a store")
   bytes.try_decode<Manifest>(saved[4..]) else panic("only runs are damaged")
 }
 
@@ -107,13 +102,13 @@ type Casualty { run: Run, name: Text, good_copy: List<u8> }
 
 fn damage(run: Run, harm: Harm) -> Casualty {
   name = "{run.file.number.zero_pad(6)}.run"
-  good_copy = read_file_bytes("mill/{name}") else panic("the run is listed")
+  good_copy = read_file_bytes("db/{name}") else panic("the run is listed")
   last = good_copy.size - 1
   match harm {
-    :changed => write_file("mill/{name}", concat([good_copy[..last], [good_copy[last] ^ 1]]))
-    :cut => write_file("mill/{name}", good_copy[..last])
-    :removed => remove_file("mill/{name}")
-    :unreadable => main_host().edit_disk((edit disk) => disk.denied.push("mill/{name}"))
+    :changed => write_file("db/{name}", concat([good_copy[..last], [good_copy[last] ^ 1]]))
+    :cut => write_file("db/{name}", good_copy[..last])
+    :removed => remove_file("db/{name}")
+    :unreadable => main_host().edit_disk((edit disk) => disk.denied.push("db/{name}"))
   }
 
   Casualty { run, name, good_copy }
@@ -121,19 +116,18 @@ fn damage(run: Run, harm: Harm) -> Casualty {
 
 fn put_back(casualty: Casualty) {
   main_host().edit_disk((edit disk) => disk.denied.clear())
-  write_file("mill/{casualty.name}", casualty.good_copy)
+  write_file("db/{casualty.name}", casualty.good_copy)
 }
 
 // Reel 2 is at level 2, in a run that's damaged. Its withdrawal and a correction are at level 1,
 // which is overfull, so the next write sets off a merge that meets the damage.
 fn with_backlog(scene: fn(Casualty)) {
-  scenarios.run(main.main, autostart: false, files: [("new.csv", row(9, 0, 8))], () => {
-    _ = output_of("create mill --run-size 2 --growth 2")
-    _ = output_of("load mill", row(1, 0, 5) + row(2, 0, 99) + row(2, 1, 99))
-    for level in 0..2 { _ = output_of("compact mill --level {level}") }
+  with_store("--run-size 2 --growth 2", files: [("new.csv", row(9, 0, 8))], () => {
+    _ = output_of("load db", row(1, 0, 5) + row(2, 0, 99) + row(2, 1, 99))
+    for level in 0..2 { _ = output_of("compact db --level {level}") }
     casualty = damage(saved_manifest().runs[0], :changed)
-    _ = output_of("withdraw mill 2")
-    expect run_command("load mill --batch 1", input: row(2, 1, 6) + rows_of(3, 6)).exit_code == 3
+    _ = output_of("withdraw db 2")
+    expect run_command("load db --batch 1", input: row(2, 1, 6) + rows_of(3, 6)).exit_code == 3
     scene(casualty)
   })
 }
@@ -145,32 +139,32 @@ fn rows_of(reel: Int, count: Size) -> Text {
 const backlog = heading + row(1, 0, 5) + row(2, 1, 6) + rows_of(3, 6)
 
 test "once the run is put back, the next load, withdrawal or compaction catches up" {
-  command = each("load mill new.csv", "withdraw mill 9", "compact mill", "compact mill --level 0")
+  command = each("load db new.csv", "withdraw db 9", "compact db", "compact db --level 0")
   with_backlog(casualty => {
     expect run_command(command).exit_code == 3 and not is_caught_up()
     put_back(casualty)
     _ = output_of(command)
-    expect is_caught_up() and read_file_bytes("mill/{casualty.name}") is none
-    expect output_of("read mill 1 8") == backlog
+    expect is_caught_up() and read_file_bytes("db/{casualty.name}") is none
+    expect output_of("read db 1 8") == backlog
   })
 }
 
 test "readings in a damaged run are withdrawn by hours, and corrected one at a time" {
   with_backlog(casualty => {
-    expect run_command("withdraw mill {minute_0} --only moisture")
+    expect run_command("withdraw db {minute_0} --only moisture")
       == CommandResult { exit_code: 3, stdout: "withdrawn\n", stderr: warning }
 
     // Both scans are in the damaged run. The other rows set off flushes and merges.
     corrections = "1,2027-01-06T08:00:00.000Z,,103\n2,2027-01-06T08:00:00.000Z,6.5,\n"
-    load = run_command("load mill --batch 1", input: corrections + rows_of(4, 12))
+    load = run_command("load db --batch 1", input: corrections + rows_of(4, 12))
     expect load.exit_code == 3 and load.stdout.lines().size == 14 and load.stderr == warning
-    expect output_of("read mill 4") == heading + rows_of(4, 12)
-    expect run_command("compact mill").exit_code == 3
+    expect output_of("read db 4") == heading + rows_of(4, 12)
+    expect run_command("compact db").exit_code == 3
 
     put_back(casualty)
-    _ = output_of(each("status mill", "withdraw mill 9", "compact mill"))
+    _ = output_of(each("status db", "withdraw db 9", "compact db"))
     reel_3 = rows_of(3, 6).replace(row(3, 0, 7), "3,2027-01-06T08:00:00.000Z,,104.5\n")
-    expect output_of("read mill") == heading + corrections + row(2, 1, 6) + reel_3 + rows_of(4, 12)
+    expect output_of("read db") == heading + corrections + row(2, 1, 6) + reel_3 + rows_of(4, 12)
   })
 }
 
@@ -178,30 +172,29 @@ const uncounted = "historian: the readings were withdrawn, but can't be counted:
 
 test "a damaged run stops the count, but not the withdrawal" {
   (harm, damaged) = (each(Harm.all), each(0..3))
-  scenarios.run(main.main, autostart: false, () => {
-    _ = output_of("create mill --run-size 2")
-    for reel in 1..=3 { _ = output_of("load mill", rows_of(reel, 2)) }
+  with_store("--run-size 2", () => {
+    for reel in 1..=3 { _ = output_of("load db", rows_of(reel, 2)) }
     casualty = damage(saved_manifest().runs[damaged], harm)
-    ended = run_command("withdraw mill {minute_0} --count")
+    ended = run_command("withdraw db {minute_0} --count")
     expect ended.exit_code == 3 and ended.stdout == "withdrawn\n"
     expect ended.stderr.starts_with(uncounted) and ended.stderr.contains(casualty.name)
     expect ended.stderr.lines().size == 1
 
     put_back(casualty)
-    expect output_of("read mill") == heading + row(1, 1, 7) + row(2, 1, 7) + row(3, 1, 7)
+    expect output_of("read db") == heading + row(1, 1, 7) + row(2, 1, 7) + row(3, 1, 7)
   })
 }
 
 test "a count doesn't need a damaged run that's outside its range" {
   with_damaged_run(() => {
-    _ = output_of("load mill", rows_of(8, 3))
-    expect output_of("withdraw mill 8 --count") == took(3, 3)
+    _ = output_of("load db", rows_of(8, 3))
+    expect output_of("withdraw db 8 --count") == took(3, 3)
   })
 }
 
 test "the numbers are given before a merge meets a damaged run" {
   with_backlog(_ => {
-    expect run_command("withdraw mill 3 --count")
+    expect run_command("withdraw db 3 --count")
       == CommandResult { exit_code: 3, stdout: took(6, 6), stderr: warning }
   })
 }
@@ -209,7 +202,7 @@ test "the numbers are given before a merge meets a damaged run" {
 test "withdrawals that can't be counted still flush the log, and name the file once" {
   with_damaged_run(() => {
     for _ in 0..8 {
-      expect run_command("withdraw mill 7 --count") == CommandResult {
+      expect run_command("withdraw db 7 --count") == CommandResult {
         exit_code: 3,
         stdout: "withdrawn\n",
         stderr: warning.replace("historian: ", uncounted),
@@ -224,27 +217,27 @@ test "withdrawals that can't be counted still flush the log, and name the file o
 
 test "a live feed is told at once, goes on, and merges again after the remedy" {
   with_backlog(casualty => {
-    feed = start_command("load mill --batch 1")
+    feed = start_command("load db --batch 1")
     feed.type_text(row(4, 0, 7))
     expect becomes_true(1s, () => feed.stderr() == warning)
     feed.type_text(rows_of(5, 10))
     expect becomes_true(5s, () => feed.stdout().ends_with("through line 11\n"))
 
     put_back(casualty)
-    _ = output_of("compact mill")
+    _ = output_of("compact db")
     feed.type_text(rows_of(6, 20))
     feed.close_input()
     expect feed.wait_for_exit(10s) == 3 and feed.stderr() == warning and is_caught_up()
-    expect output_of("read mill") == backlog + row(4, 0, 7) + rows_of(5, 10) + rows_of(6, 20)
+    expect output_of("read db") == backlog + row(4, 0, 7) + rows_of(5, 10) + rows_of(6, 20)
   })
 }
 
 test "a load names each damaged run that its merges meet, once" {
   with_backlog(_ => {
-    _ = run_command("load mill", input: rows_of(4, 2))
+    _ = run_command("load db", input: rows_of(4, 2))
     newest = saved_manifest().runs.last() else panic("the log was flushed")
     second = damage(newest, :removed)
-    ended = run_command("load mill --batch 1", input: rows_of(5, 20))
+    ended = run_command("load db --batch 1", input: rows_of(5, 20))
     expect ended.exit_code == 3 and ended.stdout.lines().size == 20
     expect ended.stderr == warning + warning.replace("000002.run", second.name)
   })
@@ -253,12 +246,12 @@ test "a load names each damaged run that its merges meet, once" {
 test "a damaged log or manifest, or a full disk, still stops a load that has met a damaged run" {
   trouble = each("log", "manifest", "disk")
   with_backlog(_ => {
-    feed = start_command("load mill --batch 1")
+    feed = start_command("load db --batch 1")
     feed.type_text(row(4, 0, 7))
     expect becomes_true(1s, () => feed.stderr() == warning)
     match trouble {
-      "log" => write_file("mill/{saved_manifest().log.number.zero_pad(6)}.wal", "damaged")
-      "manifest" => write_file("mill/manifest", "damaged")
+      "log" => write_file("db/{saved_manifest().log.number.zero_pad(6)}.wal", "damaged")
+      "manifest" => write_file("db/manifest", "damaged")
       else => set_disk_fault(:full)
     }
 
@@ -271,10 +264,10 @@ test "a damaged log or manifest, or a full disk, still stops a load that has met
 test "whatever else fails in a load past a damaged run, all that it acknowledged is kept" {
   set_time_limit(300s)
   with_backlog(casualty => {
-    load = simulate(() => run_command("load mill --batch 1", input: rows_of(4, 2)))
+    load = simulate(() => run_command("load db --batch 1", input: rows_of(4, 2)))
     put_back(casualty)
-    _ = output_of("load mill new.csv")
-    expect output_of("read mill").starts_with(backlog + rows_of(4, load.stdout.lines().size))
+    _ = output_of("load db new.csv")
+    expect output_of("read db").starts_with(backlog + rows_of(4, load.stdout.lines().size))
   })
 }
 
@@ -282,7 +275,7 @@ test "catching up changes nothing that's read, wherever it's cut short" {
   set_time_limit(300s)
   with_backlog(casualty => {
     put_back(casualty)
-    check_all_or_nothing("withdraw mill 1", reads: ["read mill"])
+    check_all_or_nothing("withdraw db 1", reads: ["read db"])
   })
 }
 
@@ -290,10 +283,10 @@ test "commands at once past a damaged run lose none of each other's work" {
   set_time_limit(300s)
   with_backlog(casualty => {
     commands = [
-      ("load mill --batch 1", rows_of(4, 5)),
-      ("load mill --batch 2", rows_of(5, 5)),
-      ("withdraw mill 1", Text("")),
-      ("compact mill", Text("")),
+      ("load db --batch 1", rows_of(4, 5)),
+      ("load db --batch 2", rows_of(5, 5)),
+      ("withdraw db 1", Text("")),
+      ("compact db", Text("")),
     ]
     ended = simulate(only: [], () => {
       tasks.map(commands, ((command, input)) => run_command(command, input: input))
@@ -306,8 +299,7 @@ test "commands at once past a damaged run lose none of each other's work" {
     }
 
     put_back(casualty)
-    expect output_of("read mill")
-      == backlog.replace(row(1, 0, 5), "") + rows_of(4, 5) + rows_of(5, 5)
+    expect output_of("read db") == backlog.replace(row(1, 0, 5), "") + rows_of(4, 5) + rows_of(5, 5)
   })
 }
 
@@ -333,18 +325,18 @@ fn Engineer.load(edit self) -> CommandResult {
     }
   }
 
-  ended = run_command("load mill --batch {batch}", input: input)
+  ended = run_command("load db --batch {batch}", input: input)
   expect ended.stdout == acknowledgments
   ended
 }
 
 fn Engineer.work(edit self) -> CommandResult {
   match @rng.below(6) {
-    0 => run_command("compact mill" + ["", " --level 0", " --level 1"][@rng.below(3)])
+    0 => run_command("compact db" + ["", " --level 0", " --level 1"][@rng.below(3)])
     1 => {
       reel = @rng.below(reel_count)
       @reels[reel] = ["", "", ""]
-      ended = run_command("withdraw mill {reel}")
+      ended = run_command("withdraw db {reel}")
       expect ended.stdout == "withdrawn\n"
       ended
     }
@@ -365,8 +357,7 @@ test "whichever runs are damaged, and however, no scan is lost and none comes ba
   set_time_limit(300s)
   harm = each(Harm.all)
   var engineer = Engineer { rng: random.new(u64(Int(harm) * 100 + each(0..6))) }
-  scenarios.run(main.main, autostart: false, () => {
-    _ = output_of("create mill --run-size 2 --growth 2")
+  with_store("--run-size 2 --growth 2", () => {
     for _ in 0..8 { expect_told(engineer.work(), []) }
 
     var runs = copy saved_manifest().runs[..]
@@ -377,15 +368,15 @@ test "whichever runs are damaged, and however, no scan is lost and none comes ba
     for reel, rows in engineer.reels {
       range = notation.parse_range("{reel}", none)
       if casualties.any(casualty => casualty.run.range.overlaps(range)) {
-        expect run_command("read mill {reel}").exit_code == 3
+        expect run_command("read db {reel}").exit_code == 3
       } else {
-        expect output_of("read mill {reel}") == heading + rows.join("")
+        expect output_of("read db {reel}") == heading + rows.join("")
       }
     }
 
     for casualty in casualties { put_back(casualty) }
-    expect output_of("read mill") == heading + engineer.reels.join([]).join("")
+    expect output_of("read db") == heading + engineer.reels.join([]).join("")
     expect_told(engineer.work(), [])
-    expect output_of("read mill") == heading + engineer.reels.join([]).join("")
+    expect output_of("read db") == heading + engineer.reels.join([]).join("")
   })
 }

@@ -2,8 +2,7 @@
 import server/scenarios {
   check_all_or_nothing, main_host, power_loss, read_file_bytes, run_command, write_file,
 }
-import ./commands { heading, minute_0, output_of, row, took }
-import ./main
+import ./commands { heading, minute_0, output_of, row, took, with_machine, with_store }
 
 with scenarios
 
@@ -21,8 +20,7 @@ const stored = heading
 // The faulty scans are at level 2, their withdrawal is at level 0, and the log has one scan. So one
 // more write sets off a flush, a merge of level 0, and then a merge that discards the withdrawal.
 fn with_brimming_store(scene: fn()) {
-  scenarios.run(main.main, autostart: false, files: [("new.csv", row(2, 0, 8))], () => {
-    _ = output_of("create db --run-size 2 --growth 2")
+  with_store("--run-size 2 --growth 2", files: [("new.csv", row(2, 0, 8))], () => {
     _ = output_of("load db", row(1, 0, 5) + row(2, 0, 99) + row(2, 1, 99) + row(2, 2, 99))
     for level in 0..2 { _ = output_of("compact db --level {level}") }
     _ = output_of("withdraw db 2")
@@ -59,8 +57,7 @@ test "a withdrawal by hours that's cut short takes all of its reels or none" {
 
 test "a compaction that's cut short loses no pending withdrawal" {
   set_time_limit(300s)
-  scenarios.run(main.main, autostart: false, () => {
-    _ = output_of("create db --run-size 3")
+  with_store("--run-size 3", () => {
     _ = output_of("load db", row(1, 0, 99) + row(1, 1, 5) + row(2, 0, 99))
     _ = output_of("withdraw db {minute_0}")
     _ = output_of("load db", "2,2027-01-06T08:00:00Z,,103\n")
@@ -71,8 +68,7 @@ test "a compaction that's cut short loses no pending withdrawal" {
 test "a batch of several runs that's cut short is stored wholly or not at all" {
   set_time_limit(300s)
   rows = List.filled_by(17_000, reel => row(reel, 0, 5)).join("")
-  scenarios.run(main.main, autostart: false, () => {
-    _ = output_of("create db --run-size 6000")
+  with_store("--run-size 6000", () => {
     reads: [Text] = ["read db 5999 6000", "read db 16999"]
     check_all_or_nothing("load db --batch 17000", input: rows, reads: reads)
   })
@@ -82,8 +78,7 @@ test "a batch of several runs that's cut short is stored wholly or not at all" {
 // outlived that file's name would leave a store that can't be read.
 test "the first write to a log happens wholly or not at all" {
   set_time_limit(120s)
-  scenarios.run(main.main, autostart: false, () => {
-    _ = output_of("create db")
+  with_store(() => {
     _ = output_of("load db", row(1, 0, 5) + row(2, 0, 99))
     _ = output_of("compact db")
     check_all_or_nothing("withdraw db 2", reads: ["read db"])
@@ -129,8 +124,7 @@ test "whatever fails, a counted withdrawal is whole or absent, and prints only w
 
 // Removals aren't synced, so a power cut may bring an unused file back until the writer after that.
 test "the next writer removes whatever a killed one left" {
-  scenarios.run(main.main, autostart: false, () => {
-    _ = output_of("create db --run-size 1")
+  with_store("--run-size 1", () => {
     _ = output_of("load db", row(1, 0, 5))
     _ = simulate(except: [:power_loss], () => run_command("load db", input: row(2, 0, 6)))
     _ = output_of("withdraw db 1 2")
@@ -142,7 +136,7 @@ test "the next writer removes whatever a killed one left" {
 }
 
 test "a store whose creation was cut short can be created again" {
-  scenarios.run(main.main, autostart: false, () => {
+  with_machine(() => {
     created = simulate(() => run_command("create db"))
     if created.exit_code != 0 { _ = run_command("create db") }
     _ = output_of("load db", row(1, 0, 5))

@@ -1,7 +1,6 @@
 // These tests read and withdraw by hours, and by sensor, with the real command.
 import server/scenarios { run_command }
-import ./commands { heading, output_of, row, took }
-import ./main
+import ./commands { heading, output_of, row, took, with_machine, with_store }
 
 with scenarios
 
@@ -10,16 +9,8 @@ fn at(minute: Int) -> Text { "2027-01-06T08:{minute.zero_pad(2)}:00Z" }
 // The reels aren't numbered in order of time.
 const stored = heading + row(3, 3, 8) + row(7, 0, 5) + row(7, 1, 6) + row(8, 2, 7)
 
-fn with_store(scene: fn()) {
-  scenarios.run(main.main, autostart: false, () => {
-    _ = output_of("create db")
-    _ = output_of("load db", stored)
-    scene()
-  })
-}
-
 test "a read gives the scans that are in both its range and its hours" {
-  with_store(() => {
+  with_store(rows: stored, () => {
     expect output_of("read db --since {at(1)} --until {at(2)}")
       == heading + row(7, 1, 6) + row(8, 2, 7)
     expect output_of("read db --since {at(2)}") == heading + row(3, 3, 8) + row(8, 2, 7)
@@ -46,7 +37,10 @@ test "bad hours are refused" {
     "--since 2016-12-31T23:59:60Z",
     "--since 2027-01-06T08:00:00.000001Z --until 2027-01-06T08:00:00Z",
   )
-  with_store(() => expect_refused("{each("read", "withdraw", "withdraw --count")} db 7 {hours}"))
+  with_store(
+    rows: stored,
+    () => expect_refused("{each("read", "withdraw", "withdraw --count")} db 7 {hours}"),
+  )
 }
 
 test "a withdrawal needs FROM or both times, and a sensor that exists" {
@@ -61,7 +55,7 @@ test "a withdrawal needs FROM or both times, and a sensor that exists" {
     "7 --only",
     "7 --only speed --only thickness",
   )
-  with_store(() => expect_refused("withdraw db {each("", "--count ")}{arguments}"))
+  with_store(rows: stored, () => expect_refused("withdraw db {each("", "--count ")}{arguments}"))
 }
 
 test "--count takes no value, and is only for a withdrawal" {
@@ -73,11 +67,11 @@ test "--count takes no value, and is only for a withdrawal" {
     "withdraw db 7 8 --count 1",
     "read db --count",
   )
-  with_store(() => expect_refused(command))
+  with_store(rows: stored, () => expect_refused(command))
 }
 
 test "a withdrawal that names both sensors takes both" {
-  with_store(() => {
+  with_store(rows: stored, () => {
     _ = output_of("withdraw db 7 --only moisture --only thickness")
     expect output_of("read db") == heading + row(3, 3, 8) + row(8, 2, 7)
   })
@@ -85,7 +79,7 @@ test "a withdrawal that names both sensors takes both" {
 
 test "hours reach the first and last possible scans" {
   (first, last) = ("0000-01-01T00:00:00.000Z", "9999-12-31T23:59:59.999999Z")
-  with_store(() => {
+  with_store(rows: stored, () => {
     _ = output_of("load db", "0,{first},1,2\n9223372036854775807,{last},3,4\n")
     _ = output_of("compact db")
     _ = output_of("withdraw db --since {first} --until {last}")
@@ -120,7 +114,7 @@ test "each sensor is withdrawn for its own hours, and corrected alone" {
     8,2027-01-06T09:00:00Z,6.8,104
 
     """
-  scenarios.run(main.main, autostart: false, () => {
+  with_machine(() => {
     _ = output_of("create mill --run-size 2 --growth 2")
     expect output_of("load mill --batch 4", faulty)
       == [4, 8, 12].map(n => "stored {n} scans, through line {n}\n").join("")
@@ -182,7 +176,7 @@ test "a second --since or --until is refused, and takes nothing" {
     if word.starts_with("T") { "2027-01-06{word}:00:00Z" } else { Text(word) }
   })
 
-  scenarios.run(main.main, autostart: false, () => {
+  with_machine(() => {
     _ = output_of("create mill --run-size 3")
     expect output_of("load mill", scans) == "stored 3 scans, through line 3\n"
     ended = run_command(words.join(" "))
@@ -211,7 +205,7 @@ test "a read or a withdrawal heeds every time that it's given, or is refused" (b
   half = options.size / 2
   command = "{verb} {options[..half].join(" ")} db 0 9 {options[half..].join(" ")}"
   repeated = bounds.filter(bound => bounds.count(other => other.name() == bound.name()) > 1)
-  with_store(() => {
+  with_store(rows: stored, () => {
     if not repeated.is_empty() {
       expect_refused(command)
       expect repeated.any(bound => run_command(command).stderr.contains(bound.name()))
@@ -236,7 +230,7 @@ test "a read or a withdrawal heeds every time that it's given, or is refused" (b
 }
 
 test "the other options can still be repeated" {
-  with_store(() => {
+  with_store(rows: stored, () => {
     expect output_of("load db --batch 1 --batch 2", row(9, 0, 5) + row(9, 1, 5))
       == "stored 2 scans, through line 2\n"
     expect output_of("withdraw db 9 --count --count --only moisture --only moisture") == took(2, 0)
@@ -244,7 +238,7 @@ test "the other options can still be repeated" {
 }
 
 test "a store whose name looks like an option isn't taken for a repeat of it" {
-  with_store(() => {
+  with_store(rows: stored, () => {
     _ = output_of("create -- --since")
     expect output_of("read --since {at(0)} -- --since") == heading
   })

@@ -4,15 +4,13 @@ import tasks
 import server/scenarios {
   becomes_true, read_file_bytes, remove_file, run_command, set_disk_fault, start_command, wait,
 }
-import ./commands { heading, output_of, row, took }
-import ./main
+import ./commands { heading, output_of, row, took, with_busy_store, with_machine, with_store }
 
 with scenarios
 
 test "a withdrawal during a compaction stands, though `lock` was deleted" {
   was_waiting = each(false, true)
-  scenarios.run(main.main, autostart: false, () => {
-    _ = output_of("create db --run-size 1 --growth 20")
+  with_store("--run-size 1 --growth 20", () => {
     rows = List.filled_by(12, reel => row(reel, 0, 99))
     _ = output_of("load db", rows.join(""))
     _ = output_of("load db", rows[0])
@@ -29,16 +27,6 @@ test "a withdrawal during a compaction stands, though `lock` was deleted" {
     expect withdrawal.wait_for_exit(1m) == 0 and withdrawal.stdout() == "withdrawn\n"
     expect compaction.wait_for_exit(1m) == 0
     expect output_of("read db") == heading + rows[..11].join("")
-  })
-}
-
-// With a run size of 1 every write flushes, and the next one here also merges at two levels.
-fn with_busy_store(scene: fn()) {
-  files: [(Str, [u8])] = [("4.csv", row(4, 0, 8)), ("5.csv", row(5, 0, 8))]
-  scenarios.run(main.main, autostart: false, files: files, () => {
-    _ = output_of("create db --run-size 1 --growth 2")
-    _ = output_of("load db --batch 1", row(1, 0, 99) + row(2, 0, 99) + row(3, 0, 99))
-    scene()
   })
 }
 
@@ -113,7 +101,7 @@ test "five commands at once lose none of each other's work, though `lock` keeps 
 
 test "wherever `create` is when `lock` is deleted, it makes no store over another" {
   operation = each(1..=40)
-  scenarios.run(main.main, autostart: false, () => {
+  with_machine(() => {
     (first, beside) = sim.pause_at_file_operation(
       operation,
       1s,

@@ -1,22 +1,16 @@
 // These tests run the real command on a simulated machine.
 import server/scenarios { CommandResult, read_file, run_command, start_command, becomes_true }
-import ./commands { heading, output_of, row, took }
+import ./commands { heading, output_of, row, took, with_machine, with_store }
 import ./samples { Model, Row, Stretch, Times }
 import ./scans { Scan }
 import ./tally { Tally }
 
 with scenarios
 
-fn with_store(scene: fn()) {
-  files = heading + row(8, 0, 6) + row(7, 1, 99) + row(7, 0, 5) + row(7, 2, 98)
-  scenarios.run(main, autostart: false, files: [("scans.csv", files)], () => {
-    _ = output_of("create db")
-    scene()
-  })
-}
+const scans_csv = heading + row(8, 0, 6) + row(7, 1, 99) + row(7, 0, 5) + row(7, 2, 98)
 
 test "scans are loaded, read in order, withdrawn and corrected" {
-  with_store(() => {
+  with_store(files: [("scans.csv", scans_csv)], () => {
     expect output_of("load db scans.csv") == "stored 4 scans, through line 5\n"
     expect output_of("read db 7") == heading + row(7, 0, 5) + row(7, 1, 99) + row(7, 2, 98)
     expect output_of("withdraw db 7@2027-01-06T08:01:00Z 7") == "withdrawn\n"
@@ -135,8 +129,7 @@ test "the command prints what a plain list of rows has" (
   times: Times,
 ) {
   set_time_limit(120s)
-  scenarios.run(main, autostart: false, () => {
-    _ = output_of("create db --run-size 2 --growth 2")
+  with_store("--run-size 2 --growth 2", () => {
     var model = Model.new()
     for action in actions {
       act(edit model, action)
@@ -155,7 +148,7 @@ fn levels() -> List<Text> {
 }
 
 test "status follows a withdrawal down the levels" {
-  with_store(() => {
+  with_store(files: [("scans.csv", scans_csv)], () => {
     for command in ["load db scans.csv", "compact db", "compact db --level 1", "withdraw db 7"] {
       _ = output_of(command)
     }
@@ -174,7 +167,7 @@ test "status follows a withdrawal down the levels" {
 }
 
 test "status shows a withdrawal by hours until a full compaction has carried it out" {
-  with_store(() => {
+  with_store(files: [("scans.csv", scans_csv)], () => {
     for command in ["load db scans.csv", "compact db"] { _ = output_of(command) }
     _ = output_of("withdraw db 7 --only moisture")
     _ = output_of("withdraw db 7 8 --until 2027-01-06T08:00:00Z --only thickness")
@@ -242,7 +235,7 @@ test "a spreadsheet's export is loaded up to its cut line, withdrawn from, compa
     "9,2027-01-06T09:40:00Z,-0.5,100\n",
     "9,2027-01-06T09:40:30Z,6.7,10",
   ].join("")
-  scenarios.run(main, autostart: false, files: [("export.csv", export)], () => {
+  with_machine(files: [("export.csv", export)], () => {
     expect output_of("create mill --run-size 4") == ""
     load = run_command("load mill export.csv")
     expect load.exit_code == 1 and load.stdout == "stored 5 scans, through line 8\n"
@@ -301,7 +294,7 @@ test "a store can be read by a path that ends in a dot" {
 
 test "every command works, however the store's path is spelled" {
   path = each("", "./", "a/./", "a/../") + "mill" + each("", "/", "//", "/.", "/./", "/./.")
-  scenarios.run(main, autostart: false, files: [("a/notes", "")], () => {
+  with_machine(files: [("a/notes", "")], () => {
     _ = output_of("create {path} --run-size 1")
     _ = output_of("load {path} --batch 1", row(7, 0, 5) + row(8, 0, 6))
     _ = output_of("withdraw {path} 8")

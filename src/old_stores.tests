@@ -1,8 +1,7 @@
 // These tests open a store that was written when scans and withdrawals were always whole.
 import codec
 import server/scenarios { write_file }
-import ./commands { heading, output_of, row }
-import ./main
+import ./commands { heading, output_of, row, with_machine }
 
 with scenarios
 
@@ -35,7 +34,7 @@ const old_files: List<(Text, Text)> = [
 ]
 
 fn with_old_store(scene: fn()) {
-  scenarios.run(main.main, autostart: false, files: [("db/lock", "")], () => {
+  with_machine(files: [("db/lock", "")], () => {
     for (name, hex) in old_files {
       write_file("db/{name}", codec.from_hex(hex) else panic("it's hex"))
     }
