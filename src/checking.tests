@@ -1,13 +1,10 @@
 // These tests use the real command to check a store for damage.
 import sim
-import server/scenarios {
-  CommandResult, main_host, read_file_bytes, remove_file, run_command, write_file,
-}
+import server/scenarios { CommandResult, remove_file, run_command, write_file }
 import ./commands { minute_0, output_of, row, with_store }
+import ./harms { Casualty, Harm, damage, file_names, put_back, store_files, warning }
 
 with scenarios
-
-const warning = "historian: the store's file 000002.run is damaged or missing\n"
 
 fn with_lone_run(scene: fn()) {
   scans = """
@@ -19,17 +16,11 @@ fn with_lone_run(scene: fn()) {
   with_store("--run-size 3", scans, scene)
 }
 
-fn lose_lone_run() {
-  if each(true, false) {
-    write_file("db/000002.run", "x".repeat(90))
-  } else {
-    remove_file("db/000002.run")
-  }
-}
+fn lose_lone_run() -> Casualty { damage("000002.run", each(Harm.overwritten, :removed)) }
 
 test "status counts a run that's lost, and then names it" {
   with_lone_run(() => {
-    lose_lone_run()
+    _ = lose_lone_run()
     expect run_command("status db") == CommandResult {
       exit_code: 3,
       stdout: "log: 0 entries\nlevel 0: 1 run, 3 scans, 0 withdrawals, 88 bytes\n",
@@ -53,34 +44,8 @@ fn with_deep_store(scene: fn()) {
   })
 }
 
-fn all_files() -> Map<Text, List<u8>> {
-  var files = main_host().edit_disk((edit disk) => disk.files)
-  files.retain((path, _) => path.starts_with("db/"))
-  files
-}
-
 fn runs_and_logs() -> List<Text> {
-  names = all_files().keys().map(path => Text(path.trim_prefix("db/")))
-  names.filter(name => name.ends_with(".run") or name.ends_with(".wal")).sorted()
-}
-
-type Harm = changed(at: u16) | cut(at: u16) | lengthened | removed | unreadable
-
-// Returns false if it does no damage. A log ignores what follows it, which a killed writer leaves.
-fn damage(name: Str, harm: Harm) -> Bool {
-  path = "db/{name}"
-  var contents = read_file_bytes(path) else panic("it was listed")
-  match harm {
-    :changed(at) => contents[Int(at) % contents.size] ^= 1
-    :cut(at) => contents.truncate(Int(at) % contents.size)
-    :lengthened => contents.push(0)
-    :removed | :unreadable => {}
-  }
-
-  write_file(path, contents)
-  if harm is :removed { remove_file(path) }
-  if harm is :unreadable { main_host().edit_disk((edit disk) => disk.denied.push(path)) }
-  harm is not :lengthened or name.ends_with(".run")
+  file_names().filter(name => name.ends_with(".run") or name.ends_with(".wal"))
 }
 
 test "status names just the damaged files, once each, and changes nothing" (harms: [Harm?; 4]) {
@@ -90,19 +55,23 @@ test "status names just the damaged files, once each, and changes nothing" (harm
     expect names.size == harms.size
     var damaged = List<Text>()
     for at, name in names {
-      if harms[at] is some(harm) and damage(name, harm) { damaged.push(name) }
+      harm = harms[at] else continue
+      _ = damage(name, harm)
+
+      // A log ignores what follows it, which a killed writer leaves.
+      if harm is not :lengthened or name.ends_with(".run") { damaged.push(name) }
     }
 
     // These aren't in use, and status doesn't need the lock.
     for name in ["000001.run", "000099.wal"] { write_file("db/{name}", "left by a kill") }
     remove_file("db/lock")
 
-    files = all_files()
+    files = store_files()
     ended = run_command("status db")
     expect ended.stdout == report and ended.exit_code == if damaged.is_empty() { 0 } else { 3 }
     expect ended.stderr.lines().size == damaged.size
     expect damaged.all(name => ended.stderr.contains(name))
-    expect all_files() == files
+    expect store_files() == files
   })
 }
 
@@ -145,11 +114,10 @@ test "a full compaction names the only run if it's lost, and a good copy mends t
   with_lone_run(() => {
     if each(true, false) { _ = output_of("compact db") }
     rows = output_of("read db")
-    good_copy = read_file_bytes("db/000002.run") else panic("the log was flushed")
-    lose_lone_run()
+    casualty = lose_lone_run()
     expect run_command("compact db") == CommandResult { exit_code: 3, stderr: warning }
 
-    write_file("db/000002.run", good_copy)
+    put_back(casualty)
     _ = output_of("compact db")
     expect output_of("read db") == rows
   })
@@ -173,13 +141,12 @@ test "a full compaction never passes over a damaged run" (
 
     (rows, names) = (output_of("read db"), runs_and_logs())
     name = names[Int(choice) % names.size]
-    good_copy = read_file_bytes("db/{name}") else panic("it was listed")
-    expect damage(name, harm)
+    expect name.ends_with(".run")
+    casualty = damage(name, harm)
     ended = run_command("compact db")
     expect ended.exit_code == 3 and ended.stdout == "" and ended.stderr.contains(name)
 
-    main_host().edit_disk((edit disk) => disk.denied.clear())
-    write_file("db/{name}", good_copy)
+    put_back(casualty)
     for command in ["compact db", "status db"] { _ = output_of(command) }
     expect output_of("read db") == rows
   })

@@ -3,17 +3,16 @@ import bytes
 import random
 import tasks
 import server/scenarios {
-  CommandResult, becomes_true, check_all_or_nothing, main_host, read_file_bytes, remove_file,
-  run_command, set_disk_fault, start_command, write_file,
+  CommandResult, becomes_true, check_all_or_nothing, read_file_bytes, run_command, set_disk_fault,
+  start_command, write_file,
 }
 import ./commands { heading, minute_0, output_of, row, took, with_store }
+import ./harms { Casualty, Harm, damage, put_back, warning }
 import ./manifest { Manifest, Run }
 import ./notation
 import ./planning
 
 with scenarios
-
-const warning = "historian: the store's file 000002.run is damaged or missing\n"
 
 // The store's one run has reel 7, and is at level 0. Three more runs make a merge of it due.
 fn with_damaged_run(scene: fn()) {
@@ -95,29 +94,10 @@ fn is_caught_up() -> Bool {
   planning.next_due(manifest.runs, manifest.sizes) is none
 }
 
-type Harm = changed | cut | removed | unreadable
+// Each of these stops a read of the run, and not only a merge.
+const read_harms: List<Harm> = [:changed(-1), :cut(-1), :removed, :unreadable]
 
-// A run that was damaged, and a good copy of its file.
-type Casualty { run: Run, name: Text, good_copy: List<u8> }
-
-fn damage(run: Run, harm: Harm) -> Casualty {
-  name = "{run.file.number.zero_pad(6)}.run"
-  good_copy = read_file_bytes("db/{name}") else panic("the run is listed")
-  last = good_copy.size - 1
-  match harm {
-    :changed => write_file("db/{name}", concat([good_copy[..last], [good_copy[last] ^ 1]]))
-    :cut => write_file("db/{name}", good_copy[..last])
-    :removed => remove_file("db/{name}")
-    :unreadable => main_host().edit_disk((edit disk) => disk.denied.push("db/{name}"))
-  }
-
-  Casualty { run, name, good_copy }
-}
-
-fn put_back(casualty: Casualty) {
-  main_host().edit_disk((edit disk) => disk.denied.clear())
-  write_file("db/{casualty.name}", casualty.good_copy)
-}
+fn name_of(run: Run) -> Text { "{run.file.number.zero_pad(6)}.run" }
 
 // Reel 2 is at level 2, in a run that's damaged. Its withdrawal and a correction are at level 1,
 // which is overfull, so the next write sets off a merge that meets the damage.
@@ -125,18 +105,19 @@ fn with_backlog(scene: fn(Casualty)) {
   with_store("--run-size 2 --growth 2", files: [("new.csv", row(9, 0, 8))], () => {
     _ = output_of("load db", row(1, 0, 5) + row(2, 0, 99) + row(2, 1, 99))
     for level in 0..2 { _ = output_of("compact db --level {level}") }
-    casualty = damage(saved_manifest().runs[0], :changed)
+    casualty = damage(name_of(saved_manifest().runs[0]), :changed(-1))
     _ = output_of("withdraw db 2")
-    expect run_command("load db --batch 1", input: row(2, 1, 6) + rows_of(3, 6)).exit_code == 3
+    expect run_command("load db --batch 1", input: row(2, 1, 6) + reel_rows(3, 6)).exit_code == 3
     scene(casualty)
   })
 }
 
-fn rows_of(reel: Int, count: Size) -> Text {
+// A row for each of the reel's first minutes.
+fn reel_rows(reel: Int, count: Size) -> Text {
   List.filled_by(count, minute => row(reel, minute, 7)).join("")
 }
 
-const backlog = heading + row(1, 0, 5) + row(2, 1, 6) + rows_of(3, 6)
+const backlog = heading + row(1, 0, 5) + row(2, 1, 6) + reel_rows(3, 6)
 
 test "once the run is put back, the next load, withdrawal or compaction catches up" {
   command = each("load db new.csv", "withdraw db 9", "compact db", "compact db --level 0")
@@ -156,25 +137,25 @@ test "readings in a damaged run are withdrawn by hours, and corrected one at a t
 
     // Both scans are in the damaged run. The other rows set off flushes and merges.
     corrections = "1,2027-01-06T08:00:00.000Z,,103\n2,2027-01-06T08:00:00.000Z,6.5,\n"
-    load = run_command("load db --batch 1", input: corrections + rows_of(4, 12))
+    load = run_command("load db --batch 1", input: corrections + reel_rows(4, 12))
     expect load.exit_code == 3 and load.stdout.lines().size == 14 and load.stderr == warning
-    expect output_of("read db 4") == heading + rows_of(4, 12)
+    expect output_of("read db 4") == heading + reel_rows(4, 12)
     expect run_command("compact db").exit_code == 3
 
     put_back(casualty)
     _ = output_of(each("status db", "withdraw db 9", "compact db"))
-    reel_3 = rows_of(3, 6).replace(row(3, 0, 7), "3,2027-01-06T08:00:00.000Z,,104.5\n")
-    expect output_of("read db") == heading + corrections + row(2, 1, 6) + reel_3 + rows_of(4, 12)
+    reel_3 = reel_rows(3, 6).replace(row(3, 0, 7), "3,2027-01-06T08:00:00.000Z,,104.5\n")
+    expect output_of("read db") == heading + corrections + row(2, 1, 6) + reel_3 + reel_rows(4, 12)
   })
 }
 
 const uncounted = "historian: the readings were withdrawn, but can't be counted: "
 
 test "a damaged run stops the count, but not the withdrawal" {
-  (harm, damaged) = (each(Harm.all), each(0..3))
+  (harm, damaged) = (each(read_harms), each(0..3))
   with_store("--run-size 2", () => {
-    for reel in 1..=3 { _ = output_of("load db", rows_of(reel, 2)) }
-    casualty = damage(saved_manifest().runs[damaged], harm)
+    for reel in 1..=3 { _ = output_of("load db", reel_rows(reel, 2)) }
+    casualty = damage(name_of(saved_manifest().runs[damaged]), harm)
     ended = run_command("withdraw db {minute_0} --count")
     expect ended.exit_code == 3 and ended.stdout == "withdrawn\n"
     expect ended.stderr.starts_with(uncounted) and ended.stderr.contains(casualty.name)
@@ -187,7 +168,7 @@ test "a damaged run stops the count, but not the withdrawal" {
 
 test "a count doesn't need a damaged run that's outside its range" {
   with_damaged_run(() => {
-    _ = output_of("load db", rows_of(8, 3))
+    _ = output_of("load db", reel_rows(8, 3))
     expect output_of("withdraw db 8 --count") == took(3, 3)
   })
 }
@@ -220,24 +201,24 @@ test "a live feed is told at once, goes on, and merges again after the remedy" {
     feed = start_command("load db --batch 1")
     feed.type_text(row(4, 0, 7))
     expect becomes_true(1s, () => feed.stderr() == warning)
-    feed.type_text(rows_of(5, 10))
+    feed.type_text(reel_rows(5, 10))
     expect becomes_true(5s, () => feed.stdout().ends_with("through line 11\n"))
 
     put_back(casualty)
     _ = output_of("compact db")
-    feed.type_text(rows_of(6, 20))
+    feed.type_text(reel_rows(6, 20))
     feed.close_input()
     expect feed.wait_for_exit(10s) == 3 and feed.stderr() == warning and is_caught_up()
-    expect output_of("read db") == backlog + row(4, 0, 7) + rows_of(5, 10) + rows_of(6, 20)
+    expect output_of("read db") == backlog + row(4, 0, 7) + reel_rows(5, 10) + reel_rows(6, 20)
   })
 }
 
 test "a load names each damaged run that its merges meet, once" {
   with_backlog(_ => {
-    _ = run_command("load db", input: rows_of(4, 2))
+    _ = run_command("load db", input: reel_rows(4, 2))
     newest = saved_manifest().runs.last() else panic("the log was flushed")
-    second = damage(newest, :removed)
-    ended = run_command("load db --batch 1", input: rows_of(5, 20))
+    second = damage(name_of(newest), :removed)
+    ended = run_command("load db --batch 1", input: reel_rows(5, 20))
     expect ended.exit_code == 3 and ended.stdout.lines().size == 20
     expect ended.stderr == warning + warning.replace("000002.run", second.name)
   })
@@ -255,7 +236,7 @@ test "a damaged log or manifest, or a full disk, still stops a load that has met
       else => set_disk_fault(:full)
     }
 
-    feed.type_text(rows_of(5, 3))
+    feed.type_text(reel_rows(5, 3))
     expect feed.wait_for_exit(5s) == 3 and feed.stderr().lines().size == 2
     expect feed.stdout() == "stored 1 scan, through line 1\n"
   })
@@ -264,10 +245,10 @@ test "a damaged log or manifest, or a full disk, still stops a load that has met
 test "whatever else fails in a load past a damaged run, all that it acknowledged is kept" {
   set_time_limit(300s)
   with_backlog(casualty => {
-    load = simulate(() => run_command("load db --batch 1", input: rows_of(4, 2)))
+    load = simulate(() => run_command("load db --batch 1", input: reel_rows(4, 2)))
     put_back(casualty)
     _ = output_of("load db new.csv")
-    expect output_of("read db").starts_with(backlog + rows_of(4, load.stdout.lines().size))
+    expect output_of("read db").starts_with(backlog + reel_rows(4, load.stdout.lines().size))
   })
 }
 
@@ -283,8 +264,8 @@ test "commands at once past a damaged run lose none of each other's work" {
   set_time_limit(300s)
   with_backlog(casualty => {
     commands = [
-      ("load db --batch 1", rows_of(4, 5)),
-      ("load db --batch 2", rows_of(5, 5)),
+      ("load db --batch 1", reel_rows(4, 5)),
+      ("load db --batch 2", reel_rows(5, 5)),
       ("withdraw db 1", Text("")),
       ("compact db", Text("")),
     ]
@@ -299,7 +280,8 @@ test "commands at once past a damaged run lose none of each other's work" {
     }
 
     put_back(casualty)
-    expect output_of("read db") == backlog.replace(row(1, 0, 5), "") + rows_of(4, 5) + rows_of(5, 5)
+    expect output_of("read db")
+      == backlog.replace(row(1, 0, 5), "") + reel_rows(4, 5) + reel_rows(5, 5)
   })
 }
 
@@ -355,19 +337,20 @@ fn expect_told(ended: CommandResult, casualties: [Casualty]) {
 
 test "whichever runs are damaged, and however, no scan is lost and none comes back" {
   set_time_limit(300s)
-  harm = each(Harm.all)
-  var engineer = Engineer { rng: random.new(u64(Int(harm) * 100 + each(0..6))) }
+  kind = each(0..read_harms.size)
+  var engineer = Engineer { rng: random.new(u64(kind * 100 + each(0..6))) }
   with_store("--run-size 2 --growth 2", () => {
     for _ in 0..8 { expect_told(engineer.work(), []) }
 
     var runs = copy saved_manifest().runs[..]
     engineer.rng.shuffle(edit runs)
-    casualties = runs.first_items(1 + engineer.rng.below(3)).map(run => damage(run, harm))
+    runs.truncate(1 + engineer.rng.below(3))
+    casualties = runs.map(run => damage(name_of(run), read_harms[kind]))
     for _ in 0..12 { expect_told(engineer.work(), casualties) }
 
     for reel, rows in engineer.reels {
       range = notation.parse_range("{reel}", none)
-      if casualties.any(casualty => casualty.run.range.overlaps(range)) {
+      if runs.any(run => run.range.overlaps(range)) {
         expect run_command("read db {reel}").exit_code == 3
       } else {
         expect output_of("read db {reel}") == heading + rows.join("")

@@ -1,8 +1,7 @@
 // These tests kill the real command, cut its power, fail its disk and damage its files.
-import server/scenarios {
-  check_all_or_nothing, main_host, power_loss, read_file_bytes, run_command, write_file,
-}
+import server/scenarios { check_all_or_nothing, main_host, power_loss, run_command }
 import ./commands { heading, minute_0, output_of, row, took, with_machine, with_store }
+import ./harms { damage, file_names }
 
 with scenarios
 
@@ -147,20 +146,15 @@ test "a store whose creation was cut short can be created again" {
 
 test "a damaged file is reported, by a read and by a compaction" (
   choice: u8,
-  position: u16,
+  position: i16,
   is_cut: Bool,
 ) {
   set_time_limit(120s)
   with_brimming_store(() => {
-    paths = main_host()
-      .edit_disk((edit disk) => disk.files.keys())
-      .filter(path => path.contains("db/") and not path.ends_with("lock"))
-    expect paths.size == 6  // The manifest, the log and four runs.
-    path = paths[Int(choice) % paths.size]
-    var contents = read_file_bytes(path) else panic("it was listed")
-    at = Int(position) % contents.size
-    if is_cut { contents.truncate(at) } else { contents[at] ^= 1 }
-    write_file(path, contents)
+    names = file_names().filter(name => name != "lock")
+    expect names.size == 6  // The manifest, the log and four runs.
+    name = names[Int(choice) % names.size]
+    _ = damage(name, if is_cut { :cut(position) } else { :changed(position) })
 
     for command in ["read db", "compact db", "read db"] {
       ended = run_command(command)

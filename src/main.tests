@@ -74,7 +74,7 @@ fn hours_arguments(times: Times) -> Text {
   arguments
 }
 
-fn rows_of(scans: [Scan]) -> Text {
+fn as_csv(scans: [Scan]) -> Text {
   var rows = ""
   for scan in scans {
     rows.add("{scan.key.reel},2027-01-06T08:0{scan.key.time.micros()}:00.000Z")
@@ -100,7 +100,7 @@ fn expect_withdrawn(command: Str, is_counted: Bool, lost: Tally) {
 fn act(edit model: Model, action: Action) {
   earlier = copy model
   match action {
-    :load(rows, batch) => _ = output_of("load db --batch {batch}", rows_of(model.load(rows)))
+    :load(rows, batch) => _ = output_of("load db --batch {batch}", as_csv(model.load(rows)))
     :withdraw(stretch, is_counted) => {
       command = "withdraw db {range_arguments(stretch)}"
       _ = model.write(:withdraw(stretch))
@@ -133,12 +133,12 @@ test "the command prints what a plain list of rows has" (
     var model = Model.new()
     for action in actions {
       act(edit model, action)
-      expect output_of("read db") == heading + rows_of(model.read())
+      expect output_of("read db") == heading + as_csv(model.read())
     }
 
-    expect output_of("read db {range_arguments(window)}") == heading + rows_of(model.read(window))
+    expect output_of("read db {range_arguments(window)}") == heading + as_csv(model.read(window))
     expect output_of("read db {range_arguments(window)}{hours_arguments(times)}")
-      == heading + rows_of(model.read(window, times))
+      == heading + as_csv(model.read(window, times))
   })
 }
 
