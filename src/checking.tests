@@ -1,7 +1,6 @@
 // These tests use the real command to check a store for damage.
-import sim
 import server/scenarios { CommandResult, remove_file, run_command, write_file }
-import ./commands { minute_0, output_of, row, with_store }
+import ./commands { minute_0, output_of, pause_at_each_file_operation, row, with_store }
 import ./harms { Casualty, Harm, damage, file_names, put_back, store_files, warning }
 
 with scenarios
@@ -77,36 +76,27 @@ test "status names just the damaged files, once each, and changes nothing" (harm
 
 test "wherever status is, a writer doesn't wait for it, or make it see damage" {
   set_time_limit(120s)
-  (writer, operation) = (each("load db new.csv", "compact db"), each(1..=50))
+  writer = each("load db new.csv", "compact db")
   with_deep_store(() => {
-    (ended, written) = sim.pause_at_file_operation(
-      operation,
+    (ended, waited) = pause_at_each_file_operation(
       1h,
       () => run_command("status db"),
-      _ => {
+      () => {
         started = Clock.monotonic()
         _ = output_of(writer)
         Clock.monotonic() - started
       },
     )
 
-    if operation == 50 { expect written is none }  // So no operation was left out.
-    expect ended.exit_code == 0 and ended.stderr == "" and (written else 0s) < 1m
+    expect ended.exit_code == 0 and ended.stderr == "" and (waited else 0s) < 1m
   })
 }
 
 test "wherever a writer is, status finds the store sound" {
   set_time_limit(120s)
-  (writer, operation) = (each("load db new.csv", "compact db"), each(1..=400))
+  writer = each("load db new.csv", "compact db")
   with_deep_store(() => {
-    (_, report) = sim.pause_at_file_operation(
-      operation,
-      1s,
-      () => output_of(writer),
-      _ => { output_of("status db") },
-    )
-
-    if operation == 400 { expect report is none }
+    _ = pause_at_each_file_operation(1s, () => output_of(writer), () => output_of("status db"))
   })
 }
 

@@ -1,4 +1,5 @@
 // Helpers for the tests that run the real command on a simulated machine.
+import sim
 import server/scenarios { run_command }
 import ./main
 
@@ -47,4 +48,19 @@ pub fn with_busy_store(scene: fn()) {
     for reel in 1..=3 { _ = output_of("load db", row(reel, 0, 99)) }
     scene()
   })
+}
+
+const most_operations = 400
+
+// Runs the test once for each file operation of `first`, which is paused there while `second` runs,
+// for `timeout` at the longest. The second result is none in the runs that are past its last one.
+pub fn pause_at_each_file_operation<A, B>(
+  timeout: Duration,
+  first: concurrent fn() -> A,
+  second: concurrent fn() -> B,
+) -> (A, B?) {
+  operation = each(1..=most_operations)
+  (ended, beside) = sim.pause_at_file_operation(operation, timeout, first, _ => second())
+  if operation == most_operations { expect beside is none }  // So no operation was left out.
+  (ended, beside)
 }

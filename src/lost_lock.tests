@@ -1,10 +1,12 @@
 // These tests delete `lock` while writers are at work.
-import sim
 import tasks
 import server/scenarios {
   becomes_true, read_file_bytes, remove_file, run_command, set_disk_fault, start_command, wait,
 }
-import ./commands { heading, output_of, row, took, with_busy_store, with_machine, with_store }
+import ./commands {
+  heading, output_of, pause_at_each_file_operation, row, took, with_busy_store, with_machine,
+  with_store,
+}
 
 with scenarios
 
@@ -46,8 +48,6 @@ fn rows_after(commands: [Str]) -> Text {
   rows
 }
 
-const most_operations = 400
-
 test "wherever a writer is when `lock` is deleted, it and the next lose none of each other's work" {
   set_time_limit(300s)
   (first, second) = each(
@@ -56,19 +56,16 @@ test "wherever a writer is when `lock` is deleted, it and the next lose none of 
     ("withdraw db 1", "compact db"),
     ("compact db", "withdraw db 2"),
   )
-  operation = each(1..=most_operations)
   with_busy_store(() => {
-    (ended, beside) = sim.pause_at_file_operation(
-      operation,
+    (ended, beside) = pause_at_each_file_operation(
       1s,
       () => run_command(first),
-      _ => {
+      () => {
         remove_file("db/lock")
         run_command(second)
       },
     )
 
-    if operation == most_operations { expect beside is none }  // So no operation was left out.
     other = beside else return
     expect ended.exit_code == 0 and other.exit_code == 0
     expect output_of("read db") == rows_after([first, second])
@@ -100,13 +97,11 @@ test "five commands at once lose none of each other's work, though `lock` keeps 
 }
 
 test "wherever `create` is when `lock` is deleted, it makes no store over another" {
-  operation = each(1..=40)
   with_machine(() => {
-    (first, beside) = sim.pause_at_file_operation(
-      operation,
+    (first, beside) = pause_at_each_file_operation(
       1s,
       () => run_command("create db"),
-      _ => {
+      () => {
         remove_file("db/lock")
         second = run_command("create db")
         _ = output_of("load db", row(1, 0, 5))
@@ -114,7 +109,6 @@ test "wherever `create` is when `lock` is deleted, it makes no store over anothe
       },
     )
 
-    if operation == 40 { expect beside is none }
     second = beside else return
     expect output_of("read db") == heading + row(1, 0, 5)
     expect [first.exit_code, second.exit_code].sorted() == [0, 3]
