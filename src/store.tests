@@ -71,63 +71,67 @@ test "the store reads as the model does" (run_size: SmallSize, steps: Steps, win
   }
 }
 
-// Generated steps often empty the store. These use narrow withdrawals and no full compaction, so
-// that old scans and their withdrawals lie at many levels together.
-test "a long history over many levels reads as the model does" {
-  set_time_limit(120s)
+// Generated steps often empty the store, so these tests choose their own, with no full compaction.
+// Returns the model, and the deepest level that a withdrawal reached.
+fn play_long_history(largest_run_size: Int, choose: fn(edit random.Rng) -> Step) -> (Model, Int) {
   var rng = random.new(u64(each(0..8))), model = Model.new(), deepest_withdrawal = 0
-  create("db", Sizes { run_size: 1 + rng.below(3), growth: 2 })
+  create("db", Sizes { run_size: 1 + rng.below(largest_run_size), growth: 2 })
   for _ in 0..150 {
-    slot = rng.below(12)
-    take_step(edit model, match rng.below(6) {
-      0 => :compact_level(rng.below(4))
-      1 | 2 => :change(:withdraw(Stretch { a: slot, b: min(slot + rng.below(4), 11) }))
-      else => :change(:load([slot, rng.below(12)]))
-    })
-
+    take_step(edit model, choose(edit rng))
     for run in runs() {
       if run.withdrawal_count > 0 { deepest_withdrawal = max(deepest_withdrawal, run.level) }
     }
   }
+
+  (model, deepest_withdrawal)
+}
+
+const sensors: List<Sensor?> = [none, :moisture, :thickness]
+
+// The withdrawals are narrow, so that they and the old scans lie at many levels together.
+test "a long history over many levels reads as the model does" {
+  set_time_limit(120s)
+  (_, deepest_withdrawal) = play_long_history(3, (edit rng) => {
+    slot = rng.below(12)
+    match rng.below(6) {
+      0 => :compact_level(rng.below(4))
+      1 | 2 => :change(:withdraw(Stretch { a: slot, b: min(slot + rng.below(4), 11) }))
+      else => :change(:load([slot, rng.below(12)]))
+    }
+  })
 
   expect deepest_withdrawal >= 2
 }
 
 test "a long history of single measurements and hours reads as the model does" {
   set_time_limit(120s)
-  var rng = random.new(u64(each(0..8))), model = Model.new()
-  sensors: List<Sensor?> = [none, :moisture, :thickness]
-  create("db", Sizes { run_size: 1 + rng.below(4), growth: 2 })
-  for _ in 0..150 {
+  var (model, _) = play_long_history(4, (edit rng) => {
     (slot, only, tick) = (rng.below(12), sensors[rng.below(3)], rng.below(4))
     stretch = Stretch { a: slot, b: rng.below(12) }
-    take_step(edit model, match rng.below(8) {
+    match rng.below(8) {
       0 => :compact_level(rng.below(4))
       1 => :change(:withdraw(Stretch { a: slot, b: slot }))
       2 | 3 => :change(:withdraw_some(stretch, Times { since: tick, until: tick }, only))
       else => :change(:load_rows([Row { slot, only }, Row { slot: rng.below(12) }]))
-    })
-  }
+    }
+  })
 
   take_step(edit model, :compact_all)
 }
 
 test "each withdrawal in a long history counts what the model loses" {
   set_time_limit(120s)
-  var rng = random.new(u64(each(0..8))), model = Model.new()
-  sensors: List<Sensor?> = [none, :moisture, :thickness]
-  create("db", Sizes { run_size: 1 + rng.below(4), growth: 2 })
-  for _ in 0..150 {
+  _ = play_long_history(4, (edit rng) => {
     (slot, only) = (rng.below(12), sensors[rng.below(3)])
     stretch = Stretch { a: slot, b: rng.below(12) }
     times = Times { since: rng.below(4), until: rng.below(4) }
-    take_step(edit model, match rng.below(8) {
+    match rng.below(8) {
       0 => :compact_level(rng.below(4))
       1 => :withdraw_counted(stretch, Times {}, only)
       2 => :withdraw_counted(stretch, times, only)
       else => :change(:load_rows([Row { slot, only }, Row { slot: rng.below(12) }]))
-    })
-  }
+    }
+  })
 }
 
 test "a withdrawal is kept until it reaches the scans that it hides, and then discarded" {
