@@ -26,6 +26,14 @@ pub fn output_of(arguments: Str, input: Str = "") -> Text {
   ended.stdout
 }
 
+// Runs a bad command line, which has to leave the store `db` as it was, reading as `rows`.
+pub fn expect_refused(command: Str, rows: Str) {
+  status = output_of("status db")
+  ended = run_command(command)
+  expect ended.exit_code == 2 and ended.stdout == ""
+  expect output_of("read db") == rows and output_of("status db") == status
+}
+
 // Plays a scene on a machine that has the command and these files, and no store.
 pub fn with_machine(files: [(Str, [u8])] = [], scene: fn()) {
   scenarios.run(main.main, autostart: false, files: files, scene)

@@ -1,6 +1,8 @@
 // These tests count what a withdrawal took, with the real command.
 import server/scenarios { run_command }
-import ./commands { heading, minute_0, output_of, row, took, with_machine, with_store }
+import ./commands {
+  expect_refused, heading, minute_0, output_of, row, took, with_machine, with_store,
+}
 
 with scenarios
 
@@ -73,4 +75,17 @@ test "the first and last possible scans are counted" {
     _ = output_of(each("status db", "compact db"))
     expect output_of("withdraw db {names} --count") == took(2, 1)
   })
+}
+
+test "--count takes no value, and is only for a withdrawal" {
+  command = each(
+    "withdraw db 7 --count=yes",
+    "withdraw db 7 --count=true",
+    "withdraw db 7 --count=false",
+    "withdraw db 7 --count=",
+    "withdraw db 7 8 --count 1",
+    "read db --count",
+  )
+  stored = heading + row(7, 0, 5) + row(8, 2, 7)
+  with_store(rows: stored, () => expect_refused(command, stored))
 }

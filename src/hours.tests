@@ -1,6 +1,6 @@
 // These tests read and withdraw by hours, and by sensor, with the real command.
 import server/scenarios { run_command }
-import ./commands { heading, output_of, row, took, with_machine, with_store }
+import ./commands { expect_refused, heading, output_of, row, with_machine, with_store }
 
 with scenarios
 
@@ -21,13 +21,6 @@ test "a read gives the scans that are in both its range and its hours" {
   })
 }
 
-fn expect_refused(command: Str) {
-  status = output_of("status db")
-  ended = run_command(command)
-  expect ended.exit_code == 2 and ended.stdout == ""
-  expect output_of("read db") == stored and output_of("status db") == status
-}
-
 test "bad hours are refused" {
   hours = each(
     "--since noon",
@@ -39,7 +32,7 @@ test "bad hours are refused" {
   )
   with_store(
     rows: stored,
-    () => expect_refused("{each("read", "withdraw", "withdraw --count")} db 7 {hours}"),
+    () => expect_refused("{each("read", "withdraw", "withdraw --count")} db 7 {hours}", stored),
   )
 }
 
@@ -55,19 +48,10 @@ test "a withdrawal needs FROM or both times, and a sensor that exists" {
     "7 --only",
     "7 --only speed --only thickness",
   )
-  with_store(rows: stored, () => expect_refused("withdraw db {each("", "--count ")}{arguments}"))
-}
-
-test "--count takes no value, and is only for a withdrawal" {
-  command = each(
-    "withdraw db 7 --count=yes",
-    "withdraw db 7 --count=true",
-    "withdraw db 7 --count=false",
-    "withdraw db 7 --count=",
-    "withdraw db 7 8 --count 1",
-    "read db --count",
+  with_store(
+    rows: stored,
+    () => expect_refused("withdraw db {each("", "--count ")}{arguments}", stored),
   )
-  with_store(rows: stored, () => expect_refused(command))
 }
 
 test "a withdrawal that names both sensors takes both" {
@@ -207,7 +191,7 @@ test "a read or a withdrawal heeds every time that it's given, or is refused" (b
   repeated = bounds.filter(bound => bounds.count(other => other.name() == bound.name()) > 1)
   with_store(rows: stored, () => {
     if not repeated.is_empty() {
-      expect_refused(command)
+      expect_refused(command, stored)
       expect repeated.any(bound => run_command(command).stderr.contains(bound.name()))
       return
     }
@@ -219,21 +203,13 @@ test "a read or a withdrawal heeds every time that it's given, or is refused" (b
     }
 
     if inside.is_empty() {
-      expect_refused(command)  // Each minute has a scan, so the hours are backward.
+      expect_refused(command, stored)  // Each minute has a scan, so the hours are backward.
     } else if verb == "read" {
       expect output_of(command) == heading + inside
     } else {
       expect output_of(command).starts_with("withdrawn\n")
       expect output_of("read db") == heading + outside
     }
-  })
-}
-
-test "the other options can still be repeated" {
-  with_store(rows: stored, () => {
-    expect output_of("load db --batch 1 --batch 2", row(9, 0, 5) + row(9, 1, 5))
-      == "stored 2 scans, through line 2\n"
-    expect output_of("withdraw db 9 --count --count --only moisture --only moisture") == took(2, 0)
   })
 }
 

@@ -304,6 +304,14 @@ test "every command works, however the store's path is spelled" {
   })
 }
 
+test "--batch, --count and --only can be repeated" {
+  with_store(() => {
+    expect output_of("load db --batch 1 --batch 2", row(9, 0, 5) + row(9, 1, 5))
+      == "stored 2 scans, through line 2\n"
+    expect output_of("withdraw db 9 --count --count --only moisture --only moisture") == took(2, 0)
+  })
+}
+
 test "mistakes are reported, each with its exit code" {
   with_store(() => {
     expect output_of("load db", heading) == "the input has no scans\n"
