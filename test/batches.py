@@ -1,28 +1,12 @@
 #!/usr/bin/env python3
 """Loads three million scans as one batch, beside a store that gets them by the default batch."""
-import collections
 import filecmp
-import os
 import re
-import subprocess
 
-PROGRAM = os.environ["PROGRAM"]
+from program import Bounds, expect_similar, run
+
 SCANS, RUN_SIZE = 3_000_000, 65_536
-Cost = collections.namedtuple("Cost", "cpu_seconds memory")
-
-
-def run(*arguments, output="out"):
-    with open(output, "w") as out:
-        process = subprocess.Popen([PROGRAM, *arguments], stdout=out)
-        _, status, usage = os.wait4(process.pid, 0)
-    assert status == 0, arguments
-    return Cost(usage.ru_utime + usage.ru_stime, usage.ru_maxrss)
-
-
-def expect_similar(cost, usual):
-    assert cost.cpu_seconds < 2 * usual.cpu_seconds + 0.1, (cost, usual)
-    assert cost.memory < 2 * usual.memory, (cost, usual)
-
+BOUNDS = Bounds(cpu_times=2, spare_seconds=0.1, memory_times=2)
 
 with open("scans.csv", "w") as file:
     for n in range(SCANS):
@@ -33,18 +17,17 @@ for store, options in (("usual", []), ("mill", ["--batch", str(SCANS)])):
     run("load", store, "scans.csv", *options)
 
 for reel in ("0", "1500", "2900"):
-    usual = run("read", "usual", reel, output="expected")
-    expect_similar(run("read", "mill", reel), usual)
+    usual = run("read", "usual", reel, output="expected").cost
+    expect_similar(run("read", "mill", reel, output="out").cost, usual, BOUNDS)
     assert filecmp.cmp("expected", "out", shallow=False), reel
 
 # Checking the whole store takes as little memory as reading a reel.
-assert run("status", "mill").memory < 2 * usual.memory
+assert run("status", "mill").cost.memory < BOUNDS.memory_times * usual.memory
 
 run("compact", "mill")
-run("status", "mill")
-with open("out") as file:
-    assert sum(map(int, re.findall(r"(\d+) runs?,", file.read()))) >= SCANS / RUN_SIZE
+status = run("status", "mill").printed
+assert sum(map(int, re.findall(r"(\d+) runs?,", status))) >= SCANS / RUN_SIZE
 
 run("read", "usual", output="expected")
-run("read", "mill")
+run("read", "mill", output="out")
 assert filecmp.cmp("expected", "out", shallow=False)

@@ -1,20 +1,15 @@
 #!/usr/bin/env python3
 """Withdraws one reel again and again during a load. Each reading has to be counted just once."""
 import concurrent.futures
-import os
 import re
-import subprocess
 
-PROGRAM = os.environ["PROGRAM"]
+from program import run
+
 SCANS = 20_000
 
 
-def run(*arguments):
-    return subprocess.run([PROGRAM, *arguments], check=True, capture_output=True, text=True).stdout
-
-
 def withdraw(*options):
-    printed = run("withdraw", "db", "7", "--count", *options).replace(",", "")
+    printed = run("withdraw", "db", "7", "--count", *options).printed.replace(",", "")
     pattern = r"withdrawn\ntook (\d+) moisture readings? and (\d+) thickness readings?\n"
     return tuple(map(int, re.fullmatch(pattern, printed).groups()))
 
@@ -41,5 +36,5 @@ with concurrent.futures.ThreadPoolExecutor(3) as pool:
 counts.append(withdraw())
 totals = [sum(numbers) for numbers in zip(*counts)]
 assert totals == [SCANS, SCANS // 2], totals
-assert run("read", "db") == "reel,time,moisture,thickness\n"
+assert run("read", "db").printed == "reel,time,moisture,thickness\n"
 print(f"{sum(map(any, counts))} of {len(counts)} withdrawals took something")

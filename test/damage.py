@@ -1,28 +1,12 @@
 #!/usr/bin/env python3
 """Loads millions of scans past a damaged run, at the default sizes, and puts the run back."""
-import collections
 import filecmp
 import os
 import shutil
-import subprocess
 
-PROGRAM = os.environ["PROGRAM"]
-Ended = collections.namedtuple("Ended", "exit_code errors cpu_seconds memory")
+from program import Bounds, expect_similar, run
 
-
-def run(*arguments, output="out"):
-    with open(output, "w") as out:
-        process = subprocess.Popen([PROGRAM, *arguments], stdout=out, stderr=subprocess.PIPE)
-        errors = process.stderr.read().decode()
-        _, status, usage = os.wait4(process.pid, 0)
-    cpu_seconds = usage.ru_utime + usage.ru_stime
-    return Ended(os.waitstatus_to_exitcode(status), errors, cpu_seconds, usage.ru_maxrss)
-
-
-def succeed(*arguments, output="out"):
-    ended = run(*arguments, output=output)
-    assert ended[:2] == (0, ""), (arguments, ended)
-    return ended
+BOUNDS = Bounds(cpu_times=2, spare_seconds=0.5, memory_times=2)
 
 
 def write_scans(name, first_reel, count):
@@ -32,8 +16,8 @@ def write_scans(name, first_reel, count):
 
 
 def expect_same_scans(*reels):
-    succeed("read", "sound", *reels, output="expected")
-    succeed("read", "mill", *reels)
+    run("read", "sound", *reels, output="expected")
+    run("read", "mill", *reels, output="out")
     assert filecmp.cmp("expected", "out", shallow=False), reels
 
 
@@ -43,10 +27,10 @@ write_scans("feed.csv", 50000, 500)
 
 # The damage holds up a merge out of level 1 if the store was compacted, and otherwise level 0's.
 for is_compacted in (True, False):
-    succeed("create", "sound")
-    succeed("load", "sound", "old.csv")
+    run("create", "sound")
+    run("load", "sound", "old.csv")
     if is_compacted:
-        succeed("compact", "sound")
+        run("compact", "sound")
     shutil.copytree("sound", "mill")
     runs = sorted(name for name in os.listdir("mill") if name.endswith(".run"))
     name = runs[0] if is_compacted else runs[-1]
@@ -57,20 +41,19 @@ for is_compacted in (True, False):
         file.write(bytes([first_byte ^ 1]))
 
     for store in ("sound", "mill"):
-        succeed("withdraw", store, "1005")
+        run("withdraw", store, "1005")
 
     # A load that tried the merge again after each batch would take many times as long.
+    warning = f"historian: the store's file {name} is damaged or missing\n"
     for arguments in (["new.csv"], ["feed.csv", "--batch", "1"]):
-        sound = succeed("load", "sound", *arguments, output="expected")
-        past = run("load", "mill", *arguments)
-        assert past[:2] == (3, f"historian: the store's file {name} is damaged or missing\n"), past
-        assert filecmp.cmp("expected", "out", shallow=False), "a batch wasn't acknowledged"
-        assert past.cpu_seconds < 2 * sound.cpu_seconds + 0.5, (past, sound)
-        assert past.memory < 2 * sound.memory, (past, sound)
+        sound = run("load", "sound", *arguments)
+        past = run("load", "mill", *arguments, exit_code=3, errors=warning)
+        assert past.printed == sound.printed, "a batch wasn't acknowledged"
+        expect_similar(past.cost, sound.cost, BOUNDS)
 
     expect_same_scans("16000", "50004")
     shutil.copy("good_copy", f"mill/{name}")
-    succeed("withdraw", "mill", "1005")
+    run("withdraw", "mill", "1005")
     assert not os.path.exists(f"mill/{name}"), "the merge that was put off is still due"
     expect_same_scans()
     for store in ("sound", "mill"):

@@ -3,35 +3,21 @@
 
 It also counts all that they leave, which may cost as much as reading it.
 """
-import collections
 import itertools
-import os
 import shutil
-import subprocess
 import time
 
-PROGRAM = os.environ["PROGRAM"]
+from program import Bounds, Cost, expect_similar, run
+
 STORED, TOTAL = 5_000_000, 5_600_000
 FAULTS, APART, LENGTH = 300, 16_000, 721
 ONLY = [[], ["--only", "moisture"], ["--only", "thickness"]]
-Cost = collections.namedtuple("Cost", "cpu_seconds memory")
+BOUNDS = Bounds(cpu_times=2, spare_seconds=0.5, memory_times=2)
 
 
-def run(*commands):
-    cpu_seconds, memory = 0, 0
-    for arguments in commands:
-        with open("out", "w") as out:
-            process = subprocess.Popen([PROGRAM, *arguments], stdout=out)
-            _, status, usage = os.wait4(process.pid, 0)
-        assert status == 0, arguments
-        cpu_seconds += usage.ru_utime + usage.ru_stime
-        memory = max(memory, usage.ru_maxrss)
-    return Cost(cpu_seconds, memory)
-
-
-def expect_similar(cost, usual):
-    assert cost.cpu_seconds < 2 * usual.cpu_seconds + 0.5, (cost, usual)
-    assert cost.memory < 2 * usual.memory, (cost, usual)
+def total_cost(commands):
+    costs = [run(*arguments, output="out").cost for arguments in commands]
+    return Cost(sum(cost.cpu_seconds for cost in costs), max(cost.memory for cost in costs))
 
 
 def time_of(n):
@@ -59,25 +45,27 @@ def expected_rows():
 
 
 def expect_rows():
-    run(["read", "mill"])
+    run("read", "mill", output="out")
     for found, expected in itertools.zip_longest(open("out"), expected_rows()):
         assert found == expected, (found, expected)
 
 
 write_scans("old.csv", range(STORED))
 write_scans("new.csv", range(STORED, TOTAL))
-run(["create", "plain"], ["load", "plain", "old.csv"])
+run("create", "plain")
+run("load", "plain", "old.csv")
 for store in ("mill", "by_reel"):
     shutil.copytree("plain", store)
 
-by_reel = run(*(["withdraw", "by_reel", str(fault * 100)] for fault in range(FAULTS)))
-expect_similar(run(*map(withdrawal, range(FAULTS))), by_reel)
+by_reel = total_cost(["withdraw", "by_reel", str(fault * 100)] for fault in range(FAULTS))
+expect_similar(total_cost(map(withdrawal, range(FAULTS))), by_reel, BOUNDS)
 
 # The withdrawals are in the log before the load, and in the manifest after it.
 reads = [("read", ["16000"], 30), ("read", [], 1)]
 for command, arguments, repeats in [*reads, ("load", ["new.csv"], 1), *reads]:
-    cost, usual = (run(*[[command, store, *arguments]] * repeats) for store in ("mill", "plain"))
-    expect_similar(cost, usual)
+    cost = total_cost([[command, "mill", *arguments]] * repeats)
+    usual = total_cost([[command, "plain", *arguments]] * repeats)
+    expect_similar(cost, usual, BOUNDS)
 
 expect_rows()
 
@@ -85,14 +73,14 @@ expect_rows()
 left = TOTAL - FAULTS // 3 * 2 * LENGTH
 every_hour = ["--since", time_of(0), "--until", time_of(TOTAL)]
 shutil.copytree("mill", "counted")
-usual = run(["read", "counted", *every_hour])
-expect_similar(run(["withdraw", "counted", *every_hour, "--count"]), usual)
-printed = open("out").read()
+usual = run("read", "counted", *every_hour, output="out").cost
+printed, cost = run("withdraw", "counted", *every_hour, "--count")
+expect_similar(cost, usual, BOUNDS)
 took = f"took {left:,} moisture readings and {left:,} thickness readings"
 assert printed == f"withdrawn\n{took}\n", printed
 
-run(["compact", "mill"], ["status", "mill"])
-status = open("out").read()
+run("compact", "mill")
+status = run("status", "mill").printed
 assert f" {TOTAL - FAULTS // 3 * LENGTH:,} scans, 0 withdrawals" in status, status
 assert "pending" not in status, status
 expect_rows()

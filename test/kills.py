@@ -1,17 +1,13 @@
 #!/usr/bin/env python3
 """Kills the built program at random moments, and compares what it recovers with a dictionary."""
-import os
 import random
 import subprocess
 
-PROGRAM = os.environ["PROGRAM"]
+from program import PROGRAM, run
+
 BATCH = 10
 SENSORS = ["moisture", "thickness"]
 rng = random.Random(1)
-
-
-def run(*arguments):
-    return subprocess.run([PROGRAM, *arguments], check=True, capture_output=True, text=True).stdout
 
 
 def run_until_killed(seconds, *arguments):
@@ -94,12 +90,12 @@ for turn in range(300):
     assert was_killed or acknowledged == len(states) - 1, (turn, kind)
 
     # The write that was under way may have been made too.
-    found = run("read", "db")
+    found = run("read", "db").printed
     matches = [state for state in states[acknowledged : acknowledged + 2] if printed(state) == found]
     assert matches, f"turn {turn}: wrong scans after {kind} {arguments}"
     model = matches[0]
 
 assert kills > 0
 run("compact", "db")
-assert run("read", "db") == printed(model)
+assert run("read", "db").printed == printed(model)
 print(f"{kills} kills")

@@ -3,17 +3,11 @@
 import concurrent.futures
 import contextlib
 import os
-import subprocess
 import time
 
-PROGRAM = os.environ["PROGRAM"]
+from program import run
+
 REELS = 40
-
-
-def run(*arguments, rows=""):
-    ended = subprocess.run([PROGRAM, *arguments], input=rows, capture_output=True, text=True)
-    assert ended.returncode == 0, ended
-    return ended.stdout
 
 
 def rows_of(reels):
@@ -23,7 +17,7 @@ def rows_of(reels):
 
 def withdraw_old_reels():
     for reel in range(0, REELS, 2):
-        assert "took 50 moisture readings" in run("withdraw", "db", str(reel), "--count")
+        assert "took 50 moisture readings" in run("withdraw", "db", str(reel), "--count").printed
 
 
 def delete_lock():
@@ -49,4 +43,4 @@ with concurrent.futures.ThreadPoolExecutor(8) as pool:
         job.result()
 
 left = [reel for reel in range(3 * REELS) if reel >= REELS or reel % 2]
-assert run("read", "db") == "reel,time,moisture,thickness\n" + rows_of(left)
+assert run("read", "db").printed == "reel,time,moisture,thickness\n" + rows_of(left)
