@@ -5,8 +5,8 @@
    command brings it back, and nor does loading the other measurement or putting back a damaged run.
 2. Whatever I load after a withdrawal stays visible, even within its hours, and even if it has the
    values that were withdrawn.
-3. I lose no scan and no withdrawal that was acknowledged, whenever the process is killed. If a run
-   is damaged, they're all there once I put that file back.
+3. I lose no scan and no withdrawal that was acknowledged, whenever the process is killed, or if it
+   then fails while it compacts. If a run is damaged, they're all there once I put that file back.
 4. A read gives me the latest of each measurement for each reel and time in my range and hours, in
    one row each and in order. Compaction never changes what I read.
 5. A load or a withdrawal changes just the readings that it names. If that's one measurement, the
@@ -23,7 +23,7 @@
 ### Loading
 - A scan has no profile across the sheet, so for each reel, time and measurement the latest value
   wins, within a batch too.
-- A row with an empty cell counts as one scan. A row with both measurements empty is a bad line.
+- A row with one empty cell counts as one scan. A row with both measurements empty is a bad line.
 - A reel is a whole number from 0 up. Measurements have no set unit or plausible range, since a faulty
   sensor's values have to be stored too.
 - Nothing is rounded. A measurement with more than six decimals is refused, and so is a time that's
@@ -59,8 +59,6 @@
 - Every `compact` first flushes the log. A full one needs room for a second copy of the live scans.
   It leaves no withdrawal and no hidden reading, so `status` then counts a scan for each row. It also
   leaves no run with more scans than the run size.
-- A stalled read or `status` may keep replaced files on the disk, even those that it doesn't need.
-  They stay until the first write or compaction after it ends.
 - If `lock` is deleted, the next writer makes it again. That writer may then get its turn between two
   merges of a compaction, and not only after the last.
 - A store has one writing account, unless its owner shares the lock. The file `lock` is private to
