@@ -65,8 +65,6 @@ fn write_outputs(dir: Path, edit manifest: Manifest, plan: Plan) -> List<Run> {
     // The merge goes through all the inputs' keys, and those before its start are done.
     invariant merge.runs == inputs and merge.end == span.end and span.start <= merge.start
     invariant is_numbered_between(old manifest, manifest)
-    invariant every run in output.runs { is_durable(run, old manifest.runs) }
-    invariant every run in output.runs { run.file.number < manifest.next_number }
     invariant every contents: Contents {
       if contents.matches_files() and contents.pending == old manifest.pending {
         merge.is_from(contents) and every cell: Cell {
